@@ -6,11 +6,12 @@
 
 pub module
 
+import ./kernel/gates { Gates }
 import ./kernel/thread { Thread }
 import ./tables/ids { Ids }
 import ./tables/queues { Queues }
 
-part kernel/lifecycle, kernel/parents
+part kernel/hooks, kernel/lifecycle, kernel/parents
 
 // Ids are plain numbers, so that a host can pass them through registers. None is used twice.
 pub type ThreadId = distinct Int where it > 0
@@ -26,6 +27,8 @@ pub table Refusal    | message: Str {
   no_such_thread     | "there's no such thread"
   no_such_process    | "there's no such process"
   not_running        | "the calling thread isn't running"
+  wrong_hook         | "the thread has to finish the other hook first"
+  exiting            | "the caller's process is ending"
   too_many_threads   | "the kernel already has max_threads threads"
   too_many_processes | "the kernel already has max_processes processes"
   no_child           | "the caller has no such child"
@@ -38,6 +41,7 @@ Refusal is Shown {
 // R is the host's own record of a thread's registers. Inside the package, threads and processes go
 // by their slots in these tables, which never grow.
 pub type Kernel<R: Plain> {
+  gates: Gates,
   thread_ids: Ids,
   threads: List<Thread>,
   frames: List<R>,
@@ -60,8 +64,10 @@ type Process {
 // Sets aside all the memory that the kernel will use. A thread or a process that has ended keeps
 // its slot until that has been reported. `blank` only fills the unused slots.
 pub fn Kernel.new(blank: R, max_threads: Capacity, max_processes: Capacity) -> Kernel<R> {
+  thread_ids = Ids.new(max_threads)
   Kernel {
-    thread_ids: Ids.new(max_threads),
+    gates: Gates.new(thread_ids),
+    thread_ids,
     threads: List.filled(max_threads, Thread.new(0)),
     frames: List.filled(max_threads, blank),
     process_ids: Ids.new(max_processes),

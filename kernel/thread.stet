@@ -2,10 +2,20 @@
 
 import ../debugstops { Status }
 
-pub type Thread { pub readonly process: u32, pub readonly status: Status? = none }
+pub type Thread {
+  pub readonly process: u32,
+  pub readonly status: Status? = none,
+  unfinished: Unfinished = :leaving,
+}
+
+// The hook that a thread has to be taken through before anything else.
+type Unfinished = nothing | leaving
 
 pub fn Thread.new(process: u32) -> Thread { Thread { process } }
 
 pub fn Thread.is_running(self) -> Bool { @status is none }
+pub fn Thread.is_leaving(self) -> Bool { @unfinished is :leaving }
+
+pub fn Thread.finish_leaving(edit self) { @unfinished = :nothing }
 
 pub fn Thread.exit(edit self, status: Status) { @status = status }

@@ -17,6 +17,8 @@ pub fn Ids.new(capacity: Capacity) -> Ids {
   Ids { entries: List.filled_by(size, slot => -(size + slot)), free }
 }
 
+pub fn Ids.padded_size(self) -> Size { @entries.size }
+
 pub fn Ids.is_full(self) -> Bool { @free.first(0) is none }
 
 // Takes the slot that has been free for longest.

@@ -5,7 +5,7 @@ pub fn shell_and_app() -> (Kernel<Int>, ThreadId, ThreadId) {
   var kernel = Kernel<Int>.new(0, max_threads: 8, max_processes: 8)
   shell = kernel.spawn(0)
   app = kernel.fork(shell, 0)
-  _ = woken(edit kernel)
+  for thread in woken(edit kernel) { expect kernel.return_to_user(thread) == :proceed }
   (kernel, shell, app)
 }
 
