@@ -7,20 +7,24 @@
 pub module
 
 import ./kernel/gates { Gates }
+import ./kernel/signal as signals { SignalSet }
 import ./kernel/thread { Thread }
 import ./tables/ids { Ids }
 import ./tables/queues { Queues }
 
-part kernel/hooks, kernel/lifecycle, kernel/parents
+part kernel/delivery, kernel/hooks, kernel/lifecycle, kernel/parents
+
+pub type Action = signals.Action
 
 // Ids are plain numbers, so that a host can pass them through registers. None is used twice.
 pub type ThreadId = distinct Int where it > 0
 pub type ProcessId = distinct Int where it > 0
 
 pub type Capacity = queues.Capacity
+pub type Signal = signals.Signal
 
 // How a thread or a process ended.
-pub type Status = code(u8)
+pub type Status = code(u8) | killed(Signal)
 
 // Why a call was refused. A refused call changes nothing.
 pub table Refusal    | message: Str {
@@ -32,6 +36,7 @@ pub table Refusal    | message: Str {
   too_many_threads   | "the kernel already has max_threads threads"
   too_many_processes | "the kernel already has max_processes processes"
   no_child           | "the caller has no such child"
+  uncatchable        | "that signal can't be caught"
 }
 
 Refusal is Shown {
@@ -59,6 +64,8 @@ type Process {
   live_threads: u32 = 0,
   status: Status? = none,  // This is set as soon as the process starts to end.
   notice: ChildChange? = none,
+  pending: SignalSet = SignalSet.new(),
+  caught: SignalSet = SignalSet.new(),
 }
 
 // Sets aside all the memory that the kernel will use. A thread or a process that has ended keeps

@@ -1,0 +1,58 @@
+import ./helpers { child_change, shell_and_app, woken }
+
+test "caught signals are handled in order, each once, and ignored ones are dropped" {
+  var (kernel, _, app) = shell_and_app()
+  kernel.catch_signal(app, :usr1)
+  kernel.catch_signal(app, :hup)
+  kernel.signal_thread(app, :usr1)
+  kernel.signal_thread(app, :winch)
+  kernel.signal_thread(app, :hup)
+  kernel.signal_thread(app, :usr1)
+  expect woken(edit kernel) == [app] and kernel.is_interrupted(app)
+
+  expect kernel.return_to_user(app) == :handle(:hup)
+  expect kernel.enter_syscall(app) fails :wrong_hook
+  expect kernel.return_to_user(app) == :handle(:usr1)
+  expect kernel.return_to_user(app) == :proceed
+  expect not kernel.is_interrupted(app)
+}
+
+test "one thread takes a signal that was sent to its process" {
+  var (kernel, _, app) = shell_and_app()
+  worker = kernel.clone(app, 0)
+  kernel.catch_signal(app, :alrm)
+  kernel.signal_process(kernel.process_of(app), :alrm)
+  expect kernel.return_to_user(worker) == :handle(:alrm)
+  expect kernel.return_to_user(app) == :proceed
+}
+
+test "a signal that isn't caught ends the whole process" {
+  var (kernel, shell, app) = shell_and_app()
+  worker = kernel.clone(app, 0)
+  kernel.catch_signal(app, :segv)
+  kernel.catch_signal(app, :segv, is_caught: false)
+  kernel.signal_thread(worker, :segv)
+  expect kernel.return_to_user(app) == :proceed
+
+  expect kernel.return_to_user(worker) == :exited
+  expect kernel.enter_syscall(app) == :exited
+  expect child_change(edit kernel, shell) == :exited(:killed(:segv))
+}
+
+test "kill can't be caught, and takes effect as it's sent" {
+  var (kernel, shell, app) = shell_and_app()
+  expect kernel.catch_signal(app, :kill) fails :uncatchable
+  kernel.signal_thread(app, :kill)
+  kernel.exit_process(app, 0)
+  expect child_change(edit kernel, shell) == :exited(:killed(:kill))
+}
+
+test "a forked child keeps its parent's handlers, but not its pending signals" {
+  var (kernel, _, app) = shell_and_app()
+  kernel.catch_signal(app, :term)
+  kernel.signal_process(kernel.process_of(app), :term)
+  child = kernel.fork(app, 0)
+  expect kernel.return_to_user(child) == :proceed
+  kernel.signal_thread(child, :term)
+  expect kernel.return_to_user(child) == :handle(:term)
+}
