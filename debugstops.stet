@@ -12,7 +12,7 @@ import ./kernel/thread { Thread }
 import ./tables/ids { Ids }
 import ./tables/queues { Queues }
 
-part kernel/delivery, kernel/hooks, kernel/lifecycle, kernel/parents
+part kernel/delivery, kernel/hooks, kernel/job_control, kernel/lifecycle, kernel/parents
 
 pub type Action = signals.Action
 
@@ -62,7 +62,9 @@ pub type Kernel<R: Plain> {
 type Process {
   parent: u32? = none,
   live_threads: u32 = 0,
-  status: Status? = none,  // This is set as soon as the process starts to end.
+  stopped_threads: u32 = 0,
+  stop_signal: Signal? = none,  // This is set as soon as the process starts to stop.
+  status: Status? = none,       // And this as soon as it starts to end.
   notice: ChildChange? = none,
   pending: SignalSet = SignalSet.new(),
   caught: SignalSet = SignalSet.new(),

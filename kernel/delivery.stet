@@ -23,7 +23,7 @@ pub fn Kernel.signal_process(edit self, id: ProcessId, signal: Signal) fails Ref
 pub fn Kernel.catch_signal(edit self, caller: ThreadId, signal: Signal, is_caught: Bool = true)
     fails Refusal {
   process = @threads[@find_caller(caller)].process
-  if signal is :kill { fail Refusal.uncatchable }
+  if signal is :kill | :stop { fail Refusal.uncatchable }
   edit caught = @processes[process].caught
   if is_caught { caught.add(signal) } else { caught.remove(signal) }
 }
@@ -31,6 +31,20 @@ pub fn Kernel.catch_signal(edit self, caller: ThreadId, signal: Signal, is_caugh
 // Some effects can't wait for a thread to take the signal.
 fn Kernel.act_on_sending(edit self, process: u32, signal: Signal) {
   if signal is :kill { _ = @begin_exit(process, :killed(signal)) }
+  if signal.action is :stop { @discard_signals(process, :resume) }
+  if signal.action is :resume {
+    @discard_signals(process, :stop)
+    @continue_process(process)
+  }
+}
+
+fn Kernel.discard_signals(edit self, process: u32, action: Action) {
+  @processes[process].pending.remove_all(action)
+  var next = @members.first(process)
+  while next is some(slot) {
+    @threads[slot].pending.remove_all(action)
+    next = @members.after(slot)
+  }
 }
 
 fn Kernel.has_signal(self, slot: u32) -> Bool {
@@ -47,7 +61,8 @@ fn Kernel.deliver(edit self, process: u32, signal: Signal) -> Bool {
   if @processes[process].caught.has(signal) { return true }
   match signal.action {
     :terminate => _ = @begin_exit(process, :killed(signal))
-    :ignore => {}
+    :stop => @begin_stop(process, signal)
+    :ignore | :resume => {}
   }
 
   false

@@ -2,7 +2,7 @@
 
 part of debugstops
 
-pub type ChildChange = exited(Status)
+pub type ChildChange = stopped(Signal) | continued | exited(Status)
 pub data ChildReport { process: ProcessId, change: ChildChange }
 
 // Collects the oldest change among the children of the caller's process, or that of one `child`.

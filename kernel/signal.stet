@@ -1,7 +1,7 @@
 // The signals, and sets of them.
 
 // What a signal does to a process that doesn't catch it.
-pub type Action = terminate | ignore
+pub type Action = terminate | ignore | stop | resume
 
 // A thread takes its pending signals in this order.
 pub table Signal | action: Action {
@@ -21,6 +21,11 @@ pub table Signal | action: Action {
   alrm           | :terminate
   term           | :terminate
   chld           | :ignore
+  cont           | :resume
+  stop           | :stop
+  tstp           | :stop
+  ttin           | :stop
+  ttou           | :stop
   urg            | :ignore
   winch          | :ignore
 }
@@ -34,6 +39,12 @@ pub fn SignalSet.has(self, signal: Signal) -> Bool { @bits & bit(signal) != 0 }
 
 pub fn SignalSet.add(edit self, signal: Signal) { @bits |= bit(signal) }
 pub fn SignalSet.remove(edit self, signal: Signal) { @bits &= ~bit(signal) }
+
+pub fn SignalSet.remove_all(edit self, action: Action) {
+  for signal in Signal.all {
+    if signal.action == action { @remove(signal) }
+  }
+}
 
 pub fn SignalSet.take_first(edit self) -> Signal? {
   if @is_empty() { return none }
