@@ -1,4 +1,4 @@
-import debugstops { ChildChange, Kernel, ThreadId }
+import debugstops { ChildChange, Event, Kernel, Report, Stop, ThreadId }
 
 // Returns a kernel whose threads each have one register, then a shell, and then the shell's child.
 pub fn shell_and_app() -> (Kernel<Int>, ThreadId, ThreadId) {
@@ -17,4 +17,24 @@ pub fn woken(edit kernel: Kernel<Int>) -> List<ThreadId> {
 
 pub fn child_change(edit kernel: Kernel<Int>, parent: ThreadId) -> ChildChange? {
   kernel.wait_child(parent)?.change
+}
+
+// Returns a debugger too, which is no relation of the other two and is attached to the app.
+pub fn traced_app() -> (Kernel<Int>, ThreadId, ThreadId, ThreadId) {
+  var (kernel, shell, app) = shell_and_app()
+  debugger = kernel.spawn(0)
+  kernel.attach(debugger, app)
+  _ = woken(edit kernel)
+  (kernel, shell, app, debugger)
+}
+
+pub fn event(edit kernel: Kernel<Int>, debugger: ThreadId) -> Event? {
+  kernel.next_event(debugger)?.event
+}
+
+// Takes a thread to user mode, expecting it to stop on the way, and collects that stop.
+pub fn expect_stop(edit kernel: Kernel<Int>, debugger: ThreadId, thread: ThreadId, stop: Stop) {
+  expect kernel.return_to_user(thread) == :stopped
+  expect kernel.next_event(debugger) == Report { thread, event: :stopped(stop) }
+  expect kernel.next_event(debugger) is none
 }

@@ -1,0 +1,103 @@
+// How a debugger comes and goes, and what it's told.
+
+part of debugstops
+
+// Why a thread has stopped for its debugger.
+pub type Stop =
+  | interrupted
+  | group_stop(Signal)  // Its whole process is stopping, and that lasts until it's sent `cont`.
+
+pub type Event = stopped(Stop) | exited(Status)
+pub data Report { thread: ThreadId, event: Event }
+
+// Starts tracing a thread of another process. That doesn't stop it, but if it's already stopped
+// with its process, it reports that stop.
+pub fn Kernel.attach(edit self, debugger: ThreadId, id: ThreadId) fails Refusal {
+  tracer = @find_caller(debugger)
+  slot = @find_thread(id)
+  if @threads[slot].process == @threads[tracer].process { fail Refusal.own_process }
+  if @threads[slot].status is not none { fail Refusal.has_exited }
+  if @threads[slot].debugger() is not none { fail Refusal.already_traced }
+  @trace(tracer, slot)
+}
+
+// Stops tracing a thread, whether or not it's stopped. If it had made a stop that the debugger
+// hadn't collected, that's reported here.
+pub fn Kernel.detach(edit self, debugger: ThreadId, id: ThreadId) -> Stop? fails Refusal {
+  slot = @find_live_tracee(debugger, id)
+  stop = @threads[slot].unreported_stop()
+  @untrace(slot)
+  stop
+}
+
+// Collects the oldest event among the debugger's threads, or that of one `thread`. If there's none
+// yet, the debugger is woken when there may be.
+pub fn Kernel.next_event(edit self, debugger: ThreadId, thread: ThreadId? = none) -> Report?
+    fails Refusal {
+  slot = try @find_eventful(@find_caller(debugger), thread)
+  event = @threads[slot].report() else panic("a thread is queued only with an event")
+  report = Report { thread: @thread_id(slot), event }
+  if event is :exited(_) {
+    @untrace(slot)
+  } else if @threads[slot].status is none {
+    @events.remove(slot)
+  }
+
+  report
+}
+
+fn Kernel.find_eventful(self, tracer: u32, thread: ThreadId?) -> u32? {
+  if thread is some(id) {
+    slot = @find_tracee(tracer, id)
+    return if @events.is_queued(slot) { slot } else { none }
+  }
+
+  if @tracees.first(tracer) is none { fail Refusal.no_tracees }
+  @events.first(tracer)
+}
+
+fn Kernel.find_tracee(self, tracer: u32, id: ThreadId) -> u32 {
+  slot = @find_thread(id)
+  if @threads[slot].debugger() != tracer { fail Refusal.not_traced }
+  slot
+}
+
+fn Kernel.find_live_tracee(self, debugger: ThreadId, id: ThreadId) -> u32 {
+  slot = @find_tracee(@find_caller(debugger), id)
+  if @threads[slot].status is not none { fail Refusal.has_exited }
+  slot
+}
+
+fn Kernel.trace(edit self, tracer: u32, slot: u32) {
+  @threads[slot].attach(tracer)
+  @tracees.push(tracer, slot)
+  @gates.close(slot)
+  if @threads[slot].is_job_stopped { @hold_for_group_stop(slot) }
+}
+
+// A thread that has exited was only being kept for its debugger, so its parent can now be told.
+fn Kernel.untrace(edit self, slot: u32) {
+  was_held = @threads[slot].is_held()
+  @threads[slot].detach()
+  @tracees.remove(slot)
+  @events.remove(slot)
+  if was_held { @wake(slot) }
+  if @threads[slot].status is not none { @release_thread(slot) }
+}
+
+fn Kernel.hold(edit self, slot: u32, stop: Stop) {
+  @threads[slot].hold(stop)
+  @woken.remove(slot)
+  @notify_debugger(slot)
+}
+
+fn Kernel.hold_for_group_stop(edit self, slot: u32) {
+  signal = @processes[@threads[slot].process].stop_signal else panic("its process is stopping")
+  @hold(slot, :group_stop(signal))
+}
+
+fn Kernel.notify_debugger(edit self, slot: u32) {
+  tracer = @threads[slot].debugger() else panic("only a traced thread has events")
+  @events.push(tracer, slot)
+  @wake(tracer)
+}
