@@ -44,6 +44,7 @@ pub table Refusal    | message: Str {
   not_traced         | "the caller isn't tracing that thread"
   no_tracees         | "the caller isn't tracing any thread"
   not_stopped        | "that thread isn't in a stop that the caller has collected"
+  wrong_stop         | "that can't be done in this kind of stop"
 }
 
 Refusal is Shown {

@@ -2,8 +2,12 @@
 
 part of debugstops
 
+pub data Options { stops_at_syscalls: Bool = false }
+
 // Why a thread has stopped for its debugger.
 pub type Stop =
+  | syscall_entry
+  | syscall_exit
   | interrupted
   | group_stop(Signal)  // Its whole process is stopping, and that lasts until it's sent `cont`.
 
@@ -12,13 +16,14 @@ pub data Report { thread: ThreadId, event: Event }
 
 // Starts tracing a thread of another process. That doesn't stop it, but if it's already stopped
 // with its process, it reports that stop.
-pub fn Kernel.attach(edit self, debugger: ThreadId, id: ThreadId) fails Refusal {
+pub fn Kernel.attach(edit self, debugger: ThreadId, id: ThreadId, options: Options = Options {})
+    fails Refusal {
   tracer = @find_caller(debugger)
   slot = @find_thread(id)
   if @threads[slot].process == @threads[tracer].process { fail Refusal.own_process }
   if @threads[slot].status is not none { fail Refusal.has_exited }
   if @threads[slot].debugger() is not none { fail Refusal.already_traced }
-  @trace(tracer, slot)
+  @trace(tracer, slot, options)
 }
 
 // Stops tracing a thread, whether or not it's stopped. If it had made a stop that the debugger
@@ -68,8 +73,8 @@ fn Kernel.find_live_tracee(self, debugger: ThreadId, id: ThreadId) -> u32 {
   slot
 }
 
-fn Kernel.trace(edit self, tracer: u32, slot: u32) {
-  @threads[slot].attach(tracer)
+fn Kernel.trace(edit self, tracer: u32, slot: u32, options: Options) {
+  @threads[slot].attach(tracer, options)
   @tracees.push(tracer, slot)
   @gates.close(slot)
   if @threads[slot].is_job_stopped { @hold_for_group_stop(slot) }

@@ -1,4 +1,4 @@
-import debugstops { ChildChange, Event, Kernel, Report, Stop, ThreadId }
+import debugstops { ChildChange, Event, Kernel, Options, Report, Stop, ThreadId }
 
 // Returns a kernel whose threads each have one register, then a shell, and then the shell's child.
 pub fn shell_and_app() -> (Kernel<Int>, ThreadId, ThreadId) {
@@ -20,10 +20,10 @@ pub fn child_change(edit kernel: Kernel<Int>, parent: ThreadId) -> ChildChange? 
 }
 
 // Returns a debugger too, which is no relation of the other two and is attached to the app.
-pub fn traced_app() -> (Kernel<Int>, ThreadId, ThreadId, ThreadId) {
+pub fn traced_app(options: Options = Options {}) -> (Kernel<Int>, ThreadId, ThreadId, ThreadId) {
   var (kernel, shell, app) = shell_and_app()
   debugger = kernel.spawn(0)
-  kernel.attach(debugger, app)
+  kernel.attach(debugger, app, options)
   _ = woken(edit kernel)
   (kernel, shell, app, debugger)
 }
