@@ -8,6 +8,7 @@ pub data Options { stops_at_syscalls: Bool = false }
 pub type Stop =
   | syscall_entry
   | syscall_exit
+  | signal(Signal)  // It takes this signal when it's resumed, unless another is substituted.
   | interrupted
   | group_stop(Signal)  // Its whole process is stopping, and that lasts until it's sent `cont`.
 
