@@ -10,5 +10,5 @@
 3. A parent learns of an exit only after the debugger does.
 4. No thread is left stopped for a debugger that has detached or died.
 5. A parent is told that its child has stopped only while none of the child's threads can run.
-6. A thread that's born in a traced process runs nothing before the debugger has seen it.
+6. A thread whose birth a debugger is following runs nothing before the debugger has seen it.
 7. An untraced thread pays one flag test to enter or leave the kernel, and tracing allocates nothing.

@@ -39,7 +39,7 @@ pub table Refusal    | message: Str {
   no_child           | "the caller has no such child"
   uncatchable        | "that signal can't be caught"
   own_process        | "a debugger can't trace its own process"
-  has_exited         | "that thread has exited"
+  has_exited         | "it has already exited"
   already_traced     | "that thread already has a debugger"
   not_traced         | "the caller isn't tracing that thread"
   no_tracees         | "the caller isn't tracing any thread"

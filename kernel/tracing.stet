@@ -2,13 +2,19 @@
 
 part of debugstops
 
-pub data Options { stops_at_syscalls: Bool = false }
+// A thread that's followed is traced from its birth, with the same options as its creator.
+pub data Options {
+  stops_at_syscalls: Bool = false,
+  follows_threads: Bool = true,
+  follows_forks: Bool = false,
+}
 
 // Why a thread has stopped for its debugger.
 pub type Stop =
   | syscall_entry
   | syscall_exit
   | signal(Signal)  // It takes this signal when it's resumed, unless another is substituted.
+  | born(ThreadId)  // It has run nothing yet. The id is that of the thread that created it.
   | interrupted
   | group_stop(Signal)  // Its whole process is stopping, and that lasts until it's sent `cont`.
 
@@ -25,6 +31,38 @@ pub fn Kernel.attach(edit self, debugger: ThreadId, id: ThreadId, options: Optio
   if @threads[slot].status is not none { fail Refusal.has_exited }
   if @threads[slot].debugger() is not none { fail Refusal.already_traced }
   @trace(tracer, slot, options)
+}
+
+// Attaches to every live thread of a process that the debugger isn't already tracing, or else to
+// none of them. No thread can be born in between, so none is missed.
+pub fn Kernel.attach_process(
+  edit self,
+  debugger: ThreadId,
+  id: ProcessId,
+  options: Options = Options {},
+) fails Refusal {
+  tracer = @find_caller(debugger)
+  process = @find_process(id)
+  if process == @threads[tracer].process { fail Refusal.own_process }
+  if @processes[process].live_threads == 0 { fail Refusal.has_exited }
+
+  var next = @members.first(process)
+  while next is some(slot) {
+    if @threads[slot].status is none
+        and @threads[slot].debugger() is some(other)
+        and other != tracer {
+      fail Refusal.already_traced
+    }
+
+    next = @members.after(slot)
+  }
+
+  // A thread that has exited is only still here if it has a debugger.
+  next = @members.first(process)
+  while next is some(slot) {
+    if @threads[slot].debugger() is none { @trace(tracer, slot, options) }
+    next = @members.after(slot)
+  }
 }
 
 // Stops tracing a thread, whether or not it's stopped. If it had made a stop that the debugger
@@ -79,6 +117,18 @@ fn Kernel.trace(edit self, tracer: u32, slot: u32, options: Options) {
   @tracees.push(tracer, slot)
   @gates.close(slot)
   if @threads[slot].is_job_stopped { @hold_for_group_stop(slot) }
+}
+
+// The newborn stops, and its creator goes on. So a birth is one event, which names them both.
+fn Kernel.follow_birth(edit self, creator: u32, slot: u32) {
+  tracer = @threads[creator].debugger() else return
+  options = @threads[creator].options() else panic("a traced thread has options")
+  is_fork = @threads[slot].process != @threads[creator].process
+  is_followed = if is_fork { options.follows_forks } else { options.follows_threads }
+  if not is_followed { return }
+
+  @trace(tracer, slot, options)
+  @hold(slot, :born(@thread_id(creator)))
 }
 
 // A thread that has exited was only being kept for its debugger, so its parent can now be told.

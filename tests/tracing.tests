@@ -1,3 +1,4 @@
+import debugstops { Options }
 import ./helpers { child_change, event, expect_stop, traced_app, woken }
 
 test "a debugger stops a thread, hears of it once, edits its registers and resumes it" {
@@ -100,7 +101,7 @@ test "a stopped process stays stopped, whatever its debugger does" {
 }
 
 test "continuing a process doesn't take a thread from its debugger" {
-  var (kernel, shell, app, debugger) = traced_app()
+  var (kernel, shell, app, debugger) = traced_app(Options { follows_threads: false })
   worker = kernel.clone(app, 0)
   kernel.signal_thread(worker, :stop)
   expect kernel.return_to_user(worker) == :stopped
