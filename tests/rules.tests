@@ -1,0 +1,203 @@
+// Watches random runs from outside for the harms that NOTES.md rules out. It knows only what the
+// callers were told, and nothing of how the kernel decides.
+
+import debugstops { ChildReport, Kernel, Options, ProcessId, Report, ThreadId }
+import ./world { Answer, Call, World, perform }
+
+type Seen {
+  process: ProcessId,
+  registers: Int,
+  is_alive: Bool = true,
+  debugger: ThreadId? = none,
+  options: Options = Options {},
+  owes_report: Bool = false,  // It has stopped, and its debugger hasn't heard.
+  is_held: Bool = false,      // It has stopped for its debugger, which hasn't let it go.
+}
+
+type Watcher {
+  threads: Map<ThreadId, Seen> = Map<ThreadId, Seen>(),
+  sent_stop: Set<ProcessId> = Set<ProcessId>(),  // These were sent a stop, and no `cont` since.
+  believed_stopped: Set<ProcessId> = Set<ProcessId>(),
+  waits: List<Call> = [],  // These found nothing, and their callers haven't been woken since.
+}
+
+test "no run of calls breaks a rule" (seed: u64) {
+  var world = World.new(seed), watcher = Watcher {}
+  for _ in 0..1500 {
+    before = world.kernel
+    (call, answer) = world.step()
+    if answer is not :refused(_) { watcher.watch(before, call, answer) }
+    watcher.check_threads(world.kernel)
+    watcher.check_wakeups(before, world.kernel, world.woken)
+  }
+}
+
+fn Watcher.watch(edit self, before: Kernel<Int>, call: Call, answer: Answer) {
+  Call { kind, caller, thread, process, .. } = call
+  match answer {
+    :born(newborn, owner) => @watch_birth(call, newborn, owner)
+    :entered(:stopped) | :returned(:stopped) => if @threads[caller].debugger is not none {
+      @note_stop(caller)
+    }
+    :entered(:exited) | :returned(:exited) => @note_death(caller)
+    :event(some(report)) => @watch_report(caller, report)
+    :child(some(report)) => @watch_child(report)
+    :event(none) | :child(none) => @waits.push_unique(call)
+    :registers(registers) => expect registers == @threads[thread].registers
+    :detached(stop) => {
+      expect (stop is not none) == @threads[thread].owes_report
+      @note_untraced(thread)
+    }
+    else => {}
+  }
+
+  match kind {
+    :exit_thread | :exit_process => @note_death(caller)
+    :compute => if is_running(before, caller) { @threads[caller].registers = call.number }
+    :signal_thread => @note_signal(@threads[thread].process, call)
+    :signal_process => @note_signal(process, call)
+    :substitute_signal => if call.flag and call.signal.action is :stop {
+      @sent_stop.add(@threads[thread].process)
+    }
+    :attach => @note_attach(before, call, thread)
+    :attach_process => for member in before.threads_of(process) {
+      if @threads[member].debugger != caller { @note_attach(before, call, member) }
+    }
+    :interrupt => if not is_running(before, thread) and not @threads[thread].is_held {
+      @note_stop(thread)
+    }
+    :set_options => @threads[thread].options = call.options
+    :resume => @threads[thread].is_held = false
+    :write_registers => {
+      // Rule 1: only the debugger that a thread is stopped for changes its registers.
+      expect @threads[thread].debugger == caller
+        and @threads[thread].is_held
+        and not is_running(before, thread)
+      @threads[thread].registers = call.number
+    }
+    :next_event => if answer is :event(none) and not call.flag {
+      // Rule 2: no stop goes unreported.
+      expect not @threads.any(
+        (_, seen) => seen.debugger == caller and (seen.owes_report or not seen.is_alive)
+      )
+    }
+    else => {}
+  }
+}
+
+fn Watcher.watch_birth(edit self, call: Call, newborn: ThreadId, process: ProcessId) {
+  expect not @threads.has(newborn)
+  var seen = Seen { process, registers: call.number }
+  if call.kind is not :spawn {
+    Seen { debugger, options, .. } = @threads[call.caller]
+    is_followed = if call.kind is :fork { options.follows_forks } else { options.follows_threads }
+    if debugger is not none and is_followed {
+      seen = Seen { ..seen, debugger, options, owes_report: true, is_held: true }
+    }
+  }
+
+  @threads[newborn] = seen
+}
+
+fn Watcher.watch_report(edit self, debugger: ThreadId, report: Report) {
+  edit seen = @threads[report.thread]
+  expect seen.debugger == debugger
+
+  // Rule 2: each report of a stop answers one stop, and an exit comes after them all.
+  expect seen.owes_report == (report.event is :stopped(_))
+  seen.owes_report = false
+  if report.event is :exited(_) {
+    expect not seen.is_alive
+    @note_untraced(report.thread)
+  }
+}
+
+fn Watcher.watch_child(edit self, report: ChildReport) {
+  if report.change is :stopped(_) { @believed_stopped.add(report.process) }
+
+  // Rule 3: by the time that a parent hears of an exit, no debugger has it still to hear.
+  if report.change is :exited(_) {
+    expect not @threads.any((_, seen) => seen.process == report.process)
+  }
+}
+
+fn Watcher.note_stop(edit self, thread: ThreadId) {
+  edit seen = @threads[thread]
+  expect not seen.owes_report
+  seen.owes_report = true
+  seen.is_held = true
+}
+
+fn Watcher.note_attach(edit self, before: Kernel<Int>, call: Call, thread: ThreadId) {
+  expect @threads[thread].debugger is none
+  @threads[thread].debugger = call.caller
+  @threads[thread].options = call.options
+  if not is_running(before, thread) { @note_stop(thread) }
+}
+
+fn Watcher.note_untraced(edit self, thread: ThreadId) {
+  seen = @threads[thread]
+  @threads[thread] = Seen { process: seen.process, registers: seen.registers }
+  if not seen.is_alive { @threads.swap_remove(thread) }
+}
+
+fn Watcher.note_death(edit self, thread: ThreadId) {
+  for tracee in @threads.filter((_, seen) => seen.debugger == thread).keys() {
+    @note_untraced(tracee)
+  }
+
+  @threads[thread].is_alive = false
+  if @threads[thread].debugger is none { @threads.swap_remove(thread) }
+}
+
+fn Watcher.note_signal(edit self, process: ProcessId, call: Call) {
+  if call.signal.action is :stop { @sent_stop.add(process) }
+  if call.signal is :cont | :kill {
+    @sent_stop.swap_remove(process)
+    @believed_stopped.swap_remove(process)
+  }
+}
+
+fn Watcher.check_threads(edit self, kernel: Kernel<Int>) {
+  for thread, edit seen in @threads {
+    if kernel.registers(thread) is some(registers) {
+      // Rule 1: nobody else has changed its registers.
+      expect seen.is_alive and registers == seen.registers
+
+      // Rule 5: its parent doesn't think that it's stopped.
+      expect not @believed_stopped.has(seen.process)
+
+      // Rule 6: a newborn, like any held thread, gets away from its debugger only to die.
+      if seen.is_held {
+        var trial = copy kernel
+        expect trial.clone(thread, 0) fails :exiting
+        seen.is_held = false
+      }
+    } else if seen.is_alive and not seen.is_held {
+      // Rule 4: if no debugger holds it, its process was told to stop, and can be continued.
+      var trial = copy kernel
+      trial.signal_thread(thread, :cont)
+      expect @sent_stop.has(seen.process) and is_running(trial, thread)
+    }
+  }
+}
+
+// A host runs only the threads that it's told to, so a missed wakeup would be a hang.
+fn Watcher.check_wakeups(edit self, before: Kernel<Int>, after: Kernel<Int>, woken: [ThreadId]) {
+  expect woken.all(thread => is_running(after, thread))
+  for thread, _ in @threads {
+    if not is_running(after, thread) or woken.has(thread) { continue }
+    expect is_running(before, thread)
+    expect before.is_interrupted(thread) or not after.is_interrupted(thread)
+  }
+
+  @waits.retain(call => is_running(after, call.caller) and not woken.has(call.caller))
+  for call in @waits {
+    var trial = copy after
+    expect perform(edit trial, call) is not (:event(some(_)) | :child(some(_)))
+  }
+}
+
+fn is_running(kernel: Kernel<Int>, thread: ThreadId) -> Bool {
+  kernel.registers(thread) is not none
+}

@@ -1,0 +1,181 @@
+// A small, crowded kernel in which every thread makes random calls. Any of them may be a parent, a
+// debugger and a tracee at once, and their calls interleave in any order.
+
+import debugstops {
+  ChildReport, Kernel, Options, ProcessId, Refusal, Report, Signal, Stop, SyscallEntry, ThreadId,
+  UserReturn,
+}
+import random { Rng }
+
+pub const max_threads = 7
+pub const max_processes = 4
+
+pub table Kind      | weight: Size {
+  spawn             | 2
+  clone             | 4
+  fork              | 4
+  exit_thread       | 1
+  exit_process      | 1
+  wait_child        | 8
+  enter_syscall     | 16
+  return_to_user    | 40
+  compute           | 2
+  signal_thread     | 2
+  signal_process    | 2
+  catch_signal      | 2
+  attach            | 4
+  attach_process    | 2
+  detach            | 2
+  next_event        | 40
+  interrupt         | 3
+  read_registers    | 4
+  write_registers   | 6
+  set_options       | 4
+  skip_syscall      | 12
+  substitute_signal | 20
+  resume            | 50
+}
+
+// Each kind of call takes the arguments that it needs from here. `flag` says whether to pass its
+// optional one.
+pub data Call {
+  kind: Kind,
+  caller: ThreadId,
+  thread: ThreadId,
+  process: ProcessId,
+  signal: Signal,
+  options: Options,
+  number: u8,
+  flag: Bool,
+}
+
+pub type Answer =
+  | done
+  | refused(Refusal)
+  | born(ThreadId, ProcessId)
+  | entered(SyscallEntry)
+  | returned(UserReturn)
+  | child(ChildReport?)
+  | event(Report?)
+  | detached(Stop?)
+  | registers(Int)
+
+pub type World {
+  pub readonly kernel: Kernel<Int>,
+  pub readonly woken: List<ThreadId> = [],  // The threads that the last call woke.
+  rng: Rng,
+  known: List<(ThreadId, ProcessId)> = [],
+}
+
+const kinds: List<Kind> = Kind.all.flat_map(kind => List.filled(kind.weight, kind))
+
+const signals: List<Signal> = [:stop, :tstp, :cont, :cont, :cont, :usr1, :winch, :winch, :kill]
+
+pub fn World.new(seed: u64) -> World {
+  World { kernel: Kernel<Int>.new(0, max_threads, max_processes), rng: random.new(seed) }
+}
+
+pub fn World.step(edit self) -> (Call, Answer) {
+  call = @choose_call()
+  answer = perform(edit @kernel, call)
+  if answer is :born(thread, process) { @known.push((thread, process)) }
+  @woken.clear()
+  while @kernel.next_woken() is some(thread) { @woken.push(thread) }
+
+  // Stale ids stay in use for a while, since they have to be refused.
+  if @rng.below(30) == 0 {
+    @known.retain(((thread, _)) => @kernel.process_of(thread) succeeds)
+  }
+
+  (call, answer)
+}
+
+// Most random calls would be refused, so this usually looks for one that isn't.
+fn World.choose_call(edit self) -> Call {
+  loop {
+    kind = kinds[@rng.below(kinds.size)]
+    for _ in 0..20 {
+      call = @random_call(kind)
+      var trial = copy @kernel
+      :refused(refusal) = perform(edit trial, call) else return call
+      is_rare = refusal is :exiting | :has_exited | :uncatchable | :wrong_stop
+      if @rng.below(if is_rare { 4 } else { 200 }) == 0 { return call }
+    }
+  }
+}
+
+fn World.random_call(edit self, kind: Kind) -> Call {
+  nobody = (ThreadId(1), ProcessId(1))
+  (caller, _) = @rng.choice(@known) else nobody
+  (thread, process) = @rng.choice(@known) else nobody
+  options = Options {
+    stops_at_syscalls: @rng.below(3) > 0,
+    follows_threads: @rng.below(3) > 0,
+    follows_forks: @rng.below(2) > 0,
+  }
+
+  signal = signals[@rng.below(signals.size)]
+  number = u8(@rng.below(256))
+  Call { kind, caller, thread, process, signal, options, number, flag: @rng.below(2) > 0 }
+}
+
+pub fn perform(edit kernel: Kernel<Int>, call: Call) -> Answer {
+  dispatch(edit kernel, call) catch refusal { :refused(refusal) }
+}
+
+fn dispatch(edit kernel: Kernel<Int>, call: Call) -> Answer {
+  Call { kind, caller, thread, process, signal, options, number, flag } = call
+  match kind {
+    :spawn | :clone | :fork => {
+      newborn = match kind {
+        :spawn => kernel.spawn(number)
+        :clone => kernel.clone(caller, number)
+        else => kernel.fork(caller, number)
+      }
+
+      return :born(newborn, kernel.process_of(newborn))
+    }
+    :exit_thread => kernel.exit_thread(caller, number)
+    :exit_process => kernel.exit_process(caller, number)
+    :wait_child => return :child(kernel.wait_child(caller, if flag { process } else { none }))
+    :enter_syscall => return :entered(kernel.enter_syscall(caller))
+    :return_to_user => return :returned(kernel.return_to_user(caller))
+    :compute => if edit kernel.registers(caller) is some(register) { register = number }
+    :signal_thread => kernel.signal_thread(thread, signal)
+    :signal_process => kernel.signal_process(process, signal)
+    :catch_signal => kernel.catch_signal(caller, signal, flag)
+    :attach => kernel.attach(caller, thread, options)
+    :attach_process => kernel.attach_process(caller, process, options)
+    :detach => return :detached(kernel.detach(caller, thread))
+    :next_event => return :event(kernel.next_event(caller, if flag { thread } else { none }))
+    :interrupt => kernel.interrupt(caller, thread)
+    :read_registers => return :registers(kernel.read_registers(caller, thread))
+    :write_registers => kernel.write_registers(caller, thread, number)
+    :set_options => kernel.set_options(caller, thread, options)
+    :skip_syscall => kernel.skip_syscall(caller, thread)
+    :substitute_signal => kernel.substitute_signal(caller, thread, if flag { signal } else { none })
+    :resume => kernel.resume(caller, thread)
+  }
+
+  :done
+}
+
+test "random runs reach every refusal, stop and report" {
+  var answers = Set<Text>()
+  for seed in 0..20 {
+    var world = World.new(u64(seed))
+    for _ in 0..1500 { answers.add("{world.step().1}") }
+  }
+
+  stops = ["syscall_entry", "syscall_exit", "signal(", "born(", "interrupted", "group_stop("]
+  for stop in stops {
+    expect answers.any(answer => answer.contains("event: stopped({stop}"))
+  }
+
+  for refusal in Refusal.all { expect answers.has("{Answer.refused(refusal)}") }
+  for words in [
+    "entered(skip", "handle(", "event: exited", "change: stopped", "change: continued",
+  ] {
+    expect answers.any(answer => answer.contains(words))
+  }
+}
