@@ -74,8 +74,8 @@ pub fn Kernel.detach(edit self, debugger: ThreadId, id: ThreadId) -> Stop? fails
   stop
 }
 
-// Collects the oldest event among the debugger's threads, or that of one `thread`. If there's none
-// yet, the debugger is woken when there may be.
+// Collects an event from whichever of the debugger's threads has had one for longest, or from one
+// `thread`. If there's none yet, the debugger is woken when there may be.
 pub fn Kernel.next_event(edit self, debugger: ThreadId, thread: ThreadId? = none) -> Report?
     fails Refusal {
   slot = try @find_eventful(@find_caller(debugger), thread)

@@ -72,3 +72,14 @@ test "tstp can be caught, but stop can't" {
   kernel.signal_thread(app, :tstp)
   expect kernel.return_to_user(app) == :handle(:tstp) and kernel.return_to_user(app) == :proceed
 }
+
+test "a parent hears its children's changes oldest first" {
+  var (kernel, shell, app) = shell_and_app()
+  other = kernel.fork(shell, 0)
+  kernel.signal_thread(app, :stop)
+  expect kernel.return_to_user(app) == :stopped
+  kernel.exit_thread(other, 1)
+  kernel.signal_thread(app, :cont)
+  expect child_change(edit kernel, shell) == :exited(:code(1))
+  expect child_change(edit kernel, shell) == :continued
+}

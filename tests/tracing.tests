@@ -113,3 +113,16 @@ test "continuing a process doesn't take a thread from its debugger" {
   kernel.resume(debugger, app)
   expect kernel.return_to_user(app) == :proceed
 }
+
+test "a thread that keeps stopping doesn't starve the others" {
+  var (kernel, _, app, debugger) = traced_app()
+  worker = kernel.clone(app, 0)
+  kernel.interrupt(debugger, app)
+  expect kernel.return_to_user(app) == :stopped
+  for thread in [worker, app, worker, app] {
+    expect kernel.next_event(debugger)?.thread == thread
+    kernel.resume(debugger, thread)
+    kernel.interrupt(debugger, thread)
+    expect kernel.return_to_user(thread) == :stopped
+  }
+}
