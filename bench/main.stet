@@ -1,0 +1,102 @@
+// Times each part of the package on one process with many threads. Its argument is how many.
+
+import debugstops { Kernel, Options, ThreadId }
+
+type Registers = [Int; 4]
+type Count = Int where 1 <= it < 1 << 31
+
+const blank: Registers = [0; 4]
+const syscalls = 50_000_000
+
+fn main() -> u8 {
+  count = thread_count() else {
+    Log.line("usage: bench THREADS")
+    return 2
+  }
+
+  run(count, rounds: syscalls.ceil_div(count)) catch refusal {
+    Log.line("the kernel refused a call: {refusal}")
+    return 1
+  }
+
+  0
+}
+
+fn thread_count() -> Count? {
+  [arg] = Env.args() else return none
+  Count.of(try arg.to_int())
+}
+
+fn run(count: Count, rounds: Int) {
+  var kernel = Kernel<Registers>.new(blank, max_threads: count + 1, max_processes: 2)
+  debugger = kernel.spawn(blank)
+  var threads: List<ThreadId> = [kernel.fork(debugger, blank)]
+  process = kernel.process_of(threads[0])
+
+  measure("birth", count, () => {
+    for _ in 1..count { threads.push(kernel.clone(threads[0], blank)) }
+    while kernel.next_woken() is some(thread) { check(kernel.return_to_user(thread) is :proceed) }
+  })
+
+  measure("untraced system call", rounds * count, () => {
+    for _ in 0..rounds { untraced_round(edit kernel, threads) }
+  })
+
+  measure("stop and continue", count, () => {
+    kernel.signal_process(process, :stop)
+    for thread in threads { check(kernel.return_to_user(thread) is :stopped) }
+    check(kernel.wait_child(debugger)?.change is some(:stopped(:stop)))
+    kernel.signal_process(process, :cont)
+    for thread in threads { check(kernel.return_to_user(thread) is :proceed) }
+  })
+
+  measure("attach", count, () => kernel.attach_process(debugger, process, Options {
+    stops_at_syscalls: true,
+  }))
+
+  measure("traced system call", rounds * count, () => {
+    for _ in 0..rounds {
+      for thread in threads { check(kernel.enter_syscall(thread) is :stopped) }
+      resume_all(edit kernel, debugger)
+      for thread in threads {
+        check(
+          kernel.enter_syscall(thread) is :proceed and kernel.return_to_user(thread) is :stopped
+        )
+      }
+
+      resume_all(edit kernel, debugger)
+      for thread in threads { check(kernel.return_to_user(thread) is :proceed) }
+    }
+  })
+
+  measure("kill and collect", count, () => {
+    kernel.signal_process(process, :kill)
+    for thread in threads { check(kernel.return_to_user(thread) is :exited) }
+    for _ in threads {
+      check(kernel.next_event(debugger)?.event is some(:exited(_)))
+    }
+
+    check(kernel.wait_child(debugger)?.change is some(:exited(:killed(:kill))))
+  })
+}
+
+fn untraced_round(edit kernel: Kernel<Registers>, threads: [ThreadId]) {
+  for thread in threads {
+    check(kernel.enter_syscall(thread) is :proceed and kernel.return_to_user(thread) is :proceed)
+  }
+}
+
+fn resume_all(edit kernel: Kernel<Registers>, debugger: ThreadId) {
+  while kernel.next_event(debugger) is some(report) { kernel.resume(debugger, report.thread) }
+}
+
+fn measure<E>(name: Str, times: Int, work: fn() fails E) fails E {
+  start = Clock.monotonic_micros()
+  work()
+  nanoseconds = F64(Clock.monotonic_micros() - start) * 1000.0 / F64(times)
+  Console.print("{name.pad_end(22)}{nanoseconds.to_fixed(1).pad_start(8)} ns")
+}
+
+fn check(is_expected: Bool) {
+  if not is_expected { panic("the kernel gave an unexpected answer") }
+}
