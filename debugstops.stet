@@ -68,6 +68,10 @@ pub type Kernel<R: Plain> {
   events: Queues,    // Each debugger's threads that have an event to report, oldest first.
   woken: Queues,     // One queue, of the threads that the host should run.
 }
+  // A birth fills an unused frame. Otherwise registers change only through these two.
+  claim every pub method except [spawn, clone, fork, registers, write_registers] {
+    identical(@frames, old @frames)
+  }
 
 type Process {
   parent: u32? = none,
@@ -103,10 +107,7 @@ pub fn Kernel.new(blank: R, max_threads: Capacity, max_processes: Capacity) -> K
 
 // Returns a thread's own registers, for the host to change as it runs the thread's instructions.
 // It returns none unless the thread is running.
-pub fn Kernel.registers(self, id: ThreadId) -> edit R? {
-  slot = try @thread_ids.find(Int(id))
-  if @threads[slot].is_running() { @frames[slot] } else { none }
-}
+pub fn Kernel.registers(self, id: ThreadId) -> edit R? { @frames[try @find_running(id)] }
 
 // Returns the next thread that the host should run, because it's new, is no longer stopped, or may
 // have something to stop waiting for.
@@ -127,6 +128,8 @@ pub fn Kernel.threads_of(self, id: ProcessId) -> List<ThreadId> fails Refusal {
   found
 }
 
+spec fn Kernel.thread(self, id: ThreadId) -> Thread? { @threads.get(try @thread_ids.find(Int(id))) }
+
 fn Kernel.thread_id(self, slot: u32) -> ThreadId { ThreadId(@thread_ids.id_at(slot)) }
 fn Kernel.process_id(self, process: u32) -> ProcessId { ProcessId(@process_ids.id_at(process)) }
 
@@ -136,6 +139,13 @@ fn Kernel.find_thread(self, id: ThreadId) -> u32 {
 
 fn Kernel.find_process(self, id: ProcessId) -> u32 {
   @process_ids.find(Int(id)) else fail Refusal.no_such_process
+}
+
+fn Kernel.find_running(self, id: ThreadId) -> u32? {
+  claim (result is not none) == (@thread(id) is some(thread) and thread.is_running())
+
+  slot = try @thread_ids.find(Int(id))
+  if @threads[slot].is_running() { slot } else { none }
 }
 
 // Only a thread that's running can ask the kernel for anything.

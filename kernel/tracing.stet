@@ -68,6 +68,15 @@ pub fn Kernel.attach_process(
 // Stops tracing a thread, whether or not it's stopped. If it had made a stop that the debugger
 // hadn't collected, that's reported here.
 pub fn Kernel.detach(edit self, debugger: ThreadId, id: ThreadId) -> Stop? fails Refusal {
+  claim succeeds == (old self).is_tracing_live(debugger, id)
+  claim if succeeds {
+    (old self).thread(id) is some(before)
+      and @thread(id) is some(after)
+      and result == before.unreported_stop()
+      and after.debugger() is none
+      and after.is_running() == (not before.is_job_stopped)
+  }
+
   slot = @find_live_tracee(debugger, id)
   stop = @threads[slot].unreported_stop()
   @untrace(slot)
@@ -104,6 +113,14 @@ fn Kernel.find_tracee(self, tracer: u32, id: ThreadId) -> u32 {
   slot = @find_thread(id)
   if @threads[slot].debugger() != tracer { fail Refusal.not_traced }
   slot
+}
+
+spec fn Kernel.is_tracing_live(self, debugger: ThreadId, id: ThreadId) -> Bool {
+  @thread(debugger) is some(caller)
+    and caller.is_running()
+    and @thread(id) is some(thread)
+    and thread.debugger() == @thread_ids.find(Int(debugger))
+    and thread.status is none
 }
 
 fn Kernel.find_live_tracee(self, debugger: ThreadId, id: ThreadId) -> u32 {
