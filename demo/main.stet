@@ -1,0 +1,149 @@
+// A toy machine with three programs on it. A shell runs an app, and a debugger traces the app's
+// system calls, refuses to let it delete a file, and softens a signal that would have killed it.
+
+import debugstops { Kernel, Options, Refusal, Report, Signal, ThreadId }
+
+data Registers { pc: Size = 0, result: Int = 0 }
+
+// The app is nothing but system calls. `clone` says where the new thread starts.
+type Syscall = sigaction(Signal) | clone(Size) | unlink(Text) | raise(Signal) | exit(u8)
+
+const app_code: List<Syscall> = [
+  :sigaction(:usr1),
+  :clone(4),
+  :raise(:term),
+  :exit(0),
+  :unlink("thesis.txt"),
+  :raise(:tstp),
+  :exit(7),
+]
+
+const permission_denied = -13
+
+type Machine {
+  kernel: Kernel<Registers>,
+  shell: ThreadId,
+  debugger: ThreadId,
+  at_entry: Set<ThreadId> = Set<ThreadId>(),  // These stopped in `enter_syscall`.
+}
+
+fn main() -> u8 {
+  run() catch refusal {
+    Log.line("the kernel refused a call: {refusal}")
+    return 1
+  }
+
+  0
+}
+
+fn run() {
+  var kernel = Kernel<Registers>.new(Registers {}, max_threads: 4, max_processes: 3)
+  shell = kernel.spawn(Registers {})
+  debugger = kernel.spawn(Registers {})
+  app = kernel.fork(shell, Registers {})
+  kernel.attach_process(debugger, kernel.process_of(app), Options { stops_at_syscalls: true })
+
+  var machine = Machine { kernel, shell, debugger }
+  while machine.kernel.next_woken() is some(thread) {
+    if thread == shell {
+      machine.run_shell()
+    } else if thread == debugger {
+      machine.run_debugger()
+    } else {
+      machine.run_app(thread)
+    }
+  }
+}
+
+// This is the loop that a host needs. It runs a thread until that stops or exits.
+fn Machine.run_app(edit self, thread: ThreadId) {
+  loop {
+    if not @at_entry.swap_remove(thread) and not @reach_user_mode(thread) { return }
+
+    // A real host would run the thread's own instructions here, up to its next system call.
+    match @kernel.enter_syscall(thread) {
+      :proceed => if not @carry_out(thread) { return }
+      :skip => {}
+      :exited => return
+      :stopped => {
+        @at_entry.add(thread)
+        return
+      }
+    }
+
+    if edit @kernel.registers(thread) is some(registers) { registers.pc += 1 }
+  }
+}
+
+fn Machine.reach_user_mode(edit self, thread: ThreadId) -> Bool {
+  loop {
+    match @kernel.return_to_user(thread) {
+      :proceed => return true
+      :handle(signal) => Console.print("app {thread}: handling {signal}")
+      :stopped | :exited => return false
+    }
+  }
+}
+
+// Returns whether the thread is still there afterward.
+fn Machine.carry_out(edit self, thread: ThreadId) -> Bool {
+  pc = @kernel.registers(thread)?.pc else panic("a thread that's told to proceed is running")
+  var result = 0
+  match app_code[pc] {
+    :sigaction(signal) => @kernel.catch_signal(thread, signal)
+    :clone(start) => result = Int(@kernel.clone(thread, Registers { pc: start }))
+    :unlink(name) => Console.print("app {thread}: deleted {name}")
+    :raise(signal) => @kernel.signal_thread(thread, signal)
+    :exit(code) => {
+      @kernel.exit_thread(thread, code)
+      return false
+    }
+  }
+
+  if edit @kernel.registers(thread) is some(registers) { registers.result = result }
+  true
+}
+
+fn Machine.run_debugger(edit self) {
+  loop {
+    found = @kernel.next_event(@debugger) catch :no_tracees { return }
+    @inspect(found else return)
+  }
+}
+
+fn Machine.inspect(edit self, report: Report) {
+  Report { thread, event } = report
+  :stopped(stop) = event else {
+    Console.print("debugger: {thread} {event}")
+    return
+  }
+
+  registers = @kernel.read_registers(@debugger, thread)
+  match stop {
+    :syscall_entry => if app_code[registers.pc] is :unlink(_) {
+      @kernel.skip_syscall(@debugger, thread)
+      @kernel.write_registers(@debugger, thread, Registers {
+        ..registers,
+        result: permission_denied,
+      })
+    }
+    :syscall_exit =>
+      Console.print("debugger: {thread} {app_code[registers.pc - 1]} = {registers.result}")
+    :signal(:term) => {
+      Console.print("debugger: {thread} gets usr1 in place of term")
+      @kernel.substitute_signal(@debugger, thread, :usr1)
+    }
+    else => Console.print("debugger: {thread} {stop}")
+  }
+
+  @kernel.resume(@debugger, thread)
+}
+
+fn Machine.run_shell(edit self) {
+  loop {
+    found = @kernel.wait_child(@shell) catch :no_child { return }
+    report = found else return
+    Console.print("shell: the app {report.change}")
+    if report.change is :stopped(_) { @kernel.signal_process(report.process, :cont) }
+  }
+}
