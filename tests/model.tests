@@ -58,6 +58,14 @@ test "the kernel agrees with a plain model" (seed: u64) {
         expect world.kernel.is_interrupted(id) == model.has_work(task)
       }
     }
+
+    // Parents seldom happen to ask at the right moment, so this asks a copy after every call.
+    for process, job in model.jobs {
+      parents = model.tasks.filter((_, task) => task.process == job.parent and task.is_running())
+      parent = parents.keys().first() else continue
+      var trial = copy world.kernel
+      expect trial.wait_child(parent, process)?.change == job.notice
+    }
   }
 }
 
