@@ -12,3 +12,19 @@
 5. A parent is told that its child has stopped only while none of the child's threads can run.
 6. A thread whose birth a debugger is following runs nothing before the debugger has seen it.
 7. An untraced thread pays one flag test to enter or leave the kernel, and tracing allocates nothing.
+
+## Other rules
+- A debugger is one thread, and not its whole process. It can't trace its own process, and a thread has at most one debugger. Who may trace or signal whom is for the host to decide.
+- Attaching doesn't stop a thread. One that's already stopped with its process reports that stop.
+- `attach_process` takes all of a process's live threads, or none if another debugger has one of them.
+- A birth is one event, from the newborn, which names its creator. The creator doesn't stop.
+- A debugger sees a system call's exit only if it saw the entry. A skipped call has an exit too.
+- Any stop answers an `interrupt`, and interrupting a thread that's already held does nothing.
+- A thread that's held in another stop joins its process's stop only once it's resumed, and the parent hears nothing until then.
+- `kill` can't be held up, and is reported only as an exit. A stop that it overtakes is still reported first, but the debugger can no longer act on that stop.
+- A debugger can't detach from a thread that has exited. It has to collect the exit.
+- A skipped call, a substituted signal and written registers all stand after the debugger detaches or dies. A signal that it hadn't decided on is delivered. Its threads are never killed with it.
+- A process ends with the first status that it's given, or else with its last thread's code. Each of its threads dies in its next hook, and can't clone or fork meanwhile.
+- Signals aren't counted or masked, and a thread takes its own before its process's. No `chld` is sent, since `wait_child` wakes the parent.
+- Sending `cont` discards the stop signals that haven't taken effect, even one that a debugger is looking at, and sending a stop signal discards `cont`. A stopped process takes other signals only after it's continued, apart from `kill`.
+- A parent hears of a continue only if the stop was complete. A process with no parent is forgotten as it ends.
