@@ -12,6 +12,7 @@
 5. A parent is told that its child has stopped only while none of the child's threads can run.
 6. A thread whose birth a debugger is following runs nothing before the debugger has seen it.
 7. An untraced thread pays one flag test to enter or leave the kernel, and tracing allocates nothing.
+8. A host that follows README.md's steps never leaves a thread stopped or waiting once it could go on.
 
 ## Other rules
 - A debugger is one thread, and not its whole process. It can't trace its own process, and a thread has at most one debugger. Who may trace or signal whom is for the host to decide.
@@ -19,6 +20,7 @@
 - `attach_process` takes all of a process's live threads, or none if another debugger has one of them.
 - A birth is one event, from the newborn, which names its creator. The creator doesn't stop.
 - A debugger sees a system call's exit only if it saw the entry. A skipped call has an exit too.
+- A thread may be woken when it has nothing to do, as after a system call that started out interrupted and didn't wait.
 - Any stop answers an `interrupt`, and interrupting a thread that's already held does nothing.
 - A thread that's held in another stop joins its process's stop only once it's resumed, and the parent hears nothing until then.
 - `kill` can't be held up, and is reported only as an exit. A stop that it overtakes is still reported first, but the debugger can no longer act on that stop.

@@ -77,25 +77,33 @@ pub fn World.new(seed: u64) -> World {
 
 pub fn World.step(edit self) -> (Call, Answer) {
   call = @choose_call()
+  answer = @make(call)
+  @woken.clear()
+  while @next_woken() is some(thread) { @woken.push(thread) }
+  (call, answer)
+}
+
+pub fn World.next_woken(edit self) -> ThreadId? { @kernel.next_woken() }
+
+pub fn World.make(edit self, call: Call) -> Answer {
   answer = perform(edit @kernel, call)
   if answer is :born(thread, process) { @known.push((thread, process)) }
-  @woken.clear()
-  while @kernel.next_woken() is some(thread) { @woken.push(thread) }
 
   // Stale ids stay in use for a while, since they have to be refused.
   if @rng.below(30) == 0 {
     @known.retain(((thread, _)) => @kernel.process_of(thread) succeeds)
   }
 
-  (call, answer)
+  answer
 }
 
 // Most random calls would be refused, so this usually looks for one that isn't.
-fn World.choose_call(edit self) -> Call {
+pub fn World.choose_call(edit self, caller: ThreadId? = none) -> Call {
   loop {
     kind = kinds[@rng.below(kinds.size)]
     for _ in 0..20 {
-      call = @random_call(kind)
+      var call = @random_call(kind)
+      call.caller = caller else call.caller
       var trial = copy @kernel
       :refused(refusal) = perform(edit trial, call) else return call
       is_rare = refusal is :exiting | :has_exited | :uncatchable | :wrong_stop
@@ -104,7 +112,7 @@ fn World.choose_call(edit self) -> Call {
   }
 }
 
-fn World.random_call(edit self, kind: Kind) -> Call {
+pub fn World.random_call(edit self, kind: Kind) -> Call {
   nobody = (ThreadId(1), ProcessId(1))
   (caller, _) = @rng.choice(@known) else nobody
   (thread, process) = @rng.choice(@known) else nobody
