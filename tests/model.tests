@@ -6,7 +6,7 @@ import debugstops {
   ChildChange, ChildReport, Options, ProcessId, Refusal, Report, Signal, Status, Stop, SyscallEntry,
   ThreadId, UserReturn,
 }
-import ./world { Answer, Call, World, max_processes, max_threads }
+import ./world { Answer, Call, World, fatal_signals, max_processes, max_threads, stop_signals }
 
 type Place = user | entry | way_out
 
@@ -41,9 +41,6 @@ type Model {
   jobs: Map<ProcessId, Job> = Map<ProcessId, Job>(),
   mail: List<Report> = [],
 }
-
-const stop_signals: List<Signal> = [:stop, :tstp, :ttin, :ttou]
-const harmless_signals: List<Signal> = [:chld, :cont, :urg, :winch]
 
 test "the kernel agrees with a plain model" (seed: u64) {
   var world = World.new(seed), model = Model {}
@@ -245,7 +242,7 @@ fn Model.leave(edit self, id: ThreadId) -> UserReturn fails Refusal {
     if job.caught.has(signal) { return :handle(signal) }
     if stop_signals.has(signal) {
       @jobs[task.process].stop_signal = job.stop_signal else signal
-    } else if not harmless_signals.has(signal) {
+    } else if fatal_signals.has(signal) {
       @doom(task.process, :killed(signal))
     }
 

@@ -2,7 +2,7 @@
 // callers were told, and nothing of how the kernel decides.
 
 import debugstops { ChildReport, Kernel, Options, ProcessId, Report, ThreadId }
-import ./world { Answer, Call, World, perform }
+import ./world { Answer, Call, World, perform, stop_signals }
 
 type Seen {
   process: ProcessId,
@@ -56,7 +56,7 @@ fn Watcher.watch(edit self, before: Kernel<Int>, call: Call, answer: Answer) {
     :compute => if is_running(before, caller) { @threads[caller].registers = call.number }
     :signal_thread => @note_signal(@threads[thread].process, call)
     :signal_process => @note_signal(process, call)
-    :substitute_signal => if call.flag and call.signal.action is :stop {
+    :substitute_signal => if call.flag and stop_signals.has(call.signal) {
       @sent_stop.add(@threads[thread].process)
     }
     :attach => @note_attach(before, call, thread)
@@ -151,7 +151,7 @@ fn Watcher.note_death(edit self, thread: ThreadId) {
 }
 
 fn Watcher.note_signal(edit self, process: ProcessId, call: Call) {
-  if call.signal.action is :stop { @sent_stop.add(process) }
+  if stop_signals.has(call.signal) { @sent_stop.add(process) }
   if call.signal is :cont | :kill {
     @sent_stop.swap_remove(process)
     @believed_stopped.swap_remove(process)

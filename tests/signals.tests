@@ -1,4 +1,43 @@
+import debugstops { Kernel, Signal, ThreadId }
 import ./helpers { child_change, shell_and_app, woken }
+import ./world { fatal_signals, stop_signals }
+
+fn send(edit kernel: Kernel<Int>, thread: ThreadId, signal: Signal, to_process: Bool) {
+  if to_process {
+    kernel.signal_process(kernel.process_of(thread), signal)
+  } else {
+    kernel.signal_thread(thread, signal)
+  }
+}
+
+test "each signal that isn't caught does what POSIX says" {
+  var (kernel, shell, app) = shell_and_app()
+  signal = each(Signal.all)
+  send(edit kernel, app, signal, to_process: each(false, true))
+  outcome = (kernel.return_to_user(app), child_change(edit kernel, shell))
+  if fatal_signals.has(signal) {
+    expect outcome == (:exited, :exited(:killed(signal)))
+  } else if stop_signals.has(signal) {
+    expect outcome == (:stopped, :stopped(signal))
+  } else {
+    expect outcome == (:proceed, none)
+  }
+}
+
+test "a signal discards a pending one only if one of them stops and the other continues" {
+  var (kernel, _, app) = shell_and_app()
+  catchable = Signal.all.filter(signal => signal is not :kill | :stop)
+  for signal in catchable { kernel.catch_signal(app, signal) }
+  (first, second) = (each(catchable), each(catchable))
+  send(edit kernel, app, first, to_process: each(false, true))
+  send(edit kernel, app, second, to_process: false)
+
+  var handled = Set<Signal>()
+  while kernel.return_to_user(app) is :handle(signal) { handled.add(signal) }
+  is_discarded =
+    (first is :cont and stop_signals.has(second)) or (second is :cont and stop_signals.has(first))
+  expect handled == if is_discarded { Set.of([second]) } else { Set.of([first, second]) }
+}
 
 test "caught signals are handled in order, each once, and ignored ones are dropped" {
   var (kernel, _, app) = shell_and_app()

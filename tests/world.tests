@@ -69,7 +69,13 @@ pub type World {
 
 const kinds: List<Kind> = Kind.all.flat_map(kind => List.filled(kind.weight, kind))
 
-const signals: List<Signal> = [:stop, :tstp, :cont, :cont, :cont, :usr1, :winch, :winch, :kill]
+// What POSIX says of each signal. The tests go by these lists, and not by the package's own table.
+pub const stop_signals: List<Signal> = [:stop, :tstp, :ttin, :ttou]
+pub const ignored_signals: List<Signal> = [:chld, :urg, :winch]
+
+pub const fatal_signals: List<Signal> = Signal.all.filter(
+  signal => signal is not :cont and not stop_signals.has(signal) and not ignored_signals.has(signal)
+)
 
 pub fn World.new(seed: u64) -> World {
   World { kernel: Kernel<Int>.new(0, max_threads, max_processes), rng: random.new(seed) }
@@ -122,9 +128,22 @@ pub fn World.random_call(edit self, kind: Kind) -> Call {
     follows_forks: @rng.below(2) > 0,
   }
 
-  signal = signals[@rng.below(signals.size)]
+  signal = @random_signal()
   number = u8(@rng.below(256))
   Call { kind, caller, thread, process, signal, options, number, flag: @rng.below(2) > 0 }
+}
+
+// Most signals are fatal, so choosing evenly would leave few threads alive. `usr1` comes up more
+// often, so that a process sometimes has a handler for the fatal signal that it gets.
+fn World.random_signal(edit self) -> Signal {
+  match @rng.below(18) {
+    0..=3 => stop_signals[@rng.below(stop_signals.size)]
+    4..=9 => :cont
+    10..=13 => ignored_signals[@rng.below(ignored_signals.size)]
+    14 => :usr1
+    15 => fatal_signals[@rng.below(fatal_signals.size)]
+    else => :kill
+  }
 }
 
 pub fn perform(edit kernel: Kernel<Int>, call: Call) -> Answer {
@@ -168,12 +187,18 @@ fn dispatch(edit kernel: Kernel<Int>, call: Call) -> Answer {
   :done
 }
 
-test "random runs reach every refusal, stop and report" {
-  var answers = Set<Text>()
+test "random runs reach every refusal, stop, report and signal" {
+  var answers = Set<Text>(), sent = Set<Signal>()
   for seed in 0..20 {
     var world = World.new(u64(seed))
-    for _ in 0..1500 { answers.add("{world.step().1}") }
+    for _ in 0..1500 {
+      (call, answer) = world.step()
+      answers.add("{answer}")
+      if call.kind is :signal_thread | :signal_process and answer is :done { sent.add(call.signal) }
+    }
   }
+
+  expect sent == Set.of(Signal.all)
 
   stops = ["syscall_entry", "syscall_exit", "signal(", "born(", "interrupted", "group_stop("]
   for stop in stops {
