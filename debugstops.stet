@@ -51,13 +51,19 @@ Refusal is Shown {
   fn text(self) -> Text { @message }
 }
 
-// R is the host's own record of a thread's registers. Inside the package, threads and processes go
-// by their slots in these tables, which never grow.
-pub type Kernel<R: Plain> {
+// R is the host's own record of a thread's registers.
+pub type Kernel<R: Plain> { state: State, frames: List<R> }
+  // A birth fills an unused frame. Otherwise registers change only through these two.
+  claim every pub method except [spawn, clone, fork, registers, write_registers] {
+    identical(@frames, old @frames)
+  }
+
+// All of a kernel but its registers. Inside the package, threads and processes go by their slots in
+// these tables, which never grow.
+type State {
   gates: Gates,
   thread_ids: Ids,
   threads: List<Thread>,
-  frames: List<R>,
   process_ids: Ids,
   processes: List<Process>,
   members: Queues,   // Each process's threads.
@@ -68,10 +74,6 @@ pub type Kernel<R: Plain> {
   events: Queues,    // Each debugger's threads that have an event to report, oldest first.
   woken: Queues,     // One queue, of the threads that the host should run.
 }
-  // A birth fills an unused frame. Otherwise registers change only through these two.
-  claim every pub method except [spawn, clone, fork, registers, write_registers] {
-    identical(@frames, old @frames)
-  }
 
 type Process {
   parent: u32? = none,
@@ -87,12 +89,15 @@ type Process {
 // Sets aside all the memory that the kernel will use. A thread or a process that has ended keeps
 // its slot until that has been reported. `blank` only fills the unused slots.
 pub fn Kernel.new(blank: R, max_threads: Capacity, max_processes: Capacity) -> Kernel<R> {
+  Kernel { state: State.new(max_threads, max_processes), frames: List.filled(max_threads, blank) }
+}
+
+fn State.new(max_threads: Capacity, max_processes: Capacity) -> State {
   thread_ids = Ids.new(max_threads)
-  Kernel {
+  State {
     gates: Gates.new(thread_ids),
     thread_ids,
     threads: List.filled(max_threads, Thread.new(0)),
-    frames: List.filled(max_threads, blank),
     process_ids: Ids.new(max_processes),
     processes: List.filled(max_processes, Process {}),
     members: Queues.new(max_processes, max_threads),
@@ -107,41 +112,41 @@ pub fn Kernel.new(blank: R, max_threads: Capacity, max_processes: Capacity) -> K
 
 // Returns a thread's own registers, for the host to change as it runs the thread's instructions.
 // It returns none unless the thread is running.
-pub fn Kernel.registers(self, id: ThreadId) -> edit R? { @frames[try @find_running(id)] }
+pub fn Kernel.registers(self, id: ThreadId) -> edit R? { @frames[try @state.find_running(id)] }
 
 // Returns the next thread that the host should run, because it's new, is no longer stopped, or may
 // have something to stop waiting for.
-pub fn Kernel.next_woken(edit self) -> ThreadId? { @thread_id(try @woken.pop(0)) }
+pub fn Kernel.next_woken(edit self) -> ThreadId? { @state.thread_id(try @state.woken.pop(0)) }
 
 pub fn Kernel.process_of(self, id: ThreadId) -> ProcessId fails Refusal {
-  @process_id(@threads[@find_thread(id)].process)
+  @state.process_id(@state.threads[@state.find_thread(id)].process)
 }
 
 // Lists the threads of a process that haven't exited, oldest first.
 pub fn Kernel.threads_of(self, id: ProcessId) -> List<ThreadId> fails Refusal {
-  var found = List<ThreadId>(), next = @members.first(@find_process(id))
+  var found = List<ThreadId>(), next = @state.members.first(@state.find_process(id))
   while next is some(slot) {
-    if @threads[slot].status is none { found.push(@thread_id(slot)) }
-    next = @members.after(slot)
+    if @state.threads[slot].status is none { found.push(@state.thread_id(slot)) }
+    next = @state.members.after(slot)
   }
 
   found
 }
 
-spec fn Kernel.thread(self, id: ThreadId) -> Thread? { @threads.get(try @thread_ids.find(Int(id))) }
+spec fn State.thread(self, id: ThreadId) -> Thread? { @threads.get(try @thread_ids.find(Int(id))) }
 
-fn Kernel.thread_id(self, slot: u32) -> ThreadId { ThreadId(@thread_ids.id_at(slot)) }
-fn Kernel.process_id(self, process: u32) -> ProcessId { ProcessId(@process_ids.id_at(process)) }
+fn State.thread_id(self, slot: u32) -> ThreadId { ThreadId(@thread_ids.id_at(slot)) }
+fn State.process_id(self, process: u32) -> ProcessId { ProcessId(@process_ids.id_at(process)) }
 
-fn Kernel.find_thread(self, id: ThreadId) -> u32 {
+fn State.find_thread(self, id: ThreadId) -> u32 {
   @thread_ids.find(Int(id)) else fail Refusal.no_such_thread
 }
 
-fn Kernel.find_process(self, id: ProcessId) -> u32 {
+fn State.find_process(self, id: ProcessId) -> u32 {
   @process_ids.find(Int(id)) else fail Refusal.no_such_process
 }
 
-fn Kernel.find_running(self, id: ThreadId) -> u32? {
+fn State.find_running(self, id: ThreadId) -> u32? {
   claim (result is not none) == (@thread(id) is some(thread) and thread.is_running())
 
   slot = try @thread_ids.find(Int(id))
@@ -149,13 +154,13 @@ fn Kernel.find_running(self, id: ThreadId) -> u32? {
 }
 
 // Only a thread that's running can ask the kernel for anything.
-fn Kernel.find_caller(self, id: ThreadId) -> u32 {
+fn State.find_caller(self, id: ThreadId) -> u32 {
   slot = @find_thread(id)
   if not @threads[slot].is_running() { fail Refusal.not_running }
   slot
 }
 
 // A stopped thread is left alone, since whatever lets it run again wakes it too.
-fn Kernel.wake(edit self, slot: u32) {
+fn State.wake(edit self, slot: u32) {
   if @threads[slot].is_running() { @woken.push(0, slot) }
 }

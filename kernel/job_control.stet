@@ -3,17 +3,17 @@
 
 part of debugstops
 
-fn Kernel.begin_stop(edit self, process: u32, signal: Signal) {
+fn State.begin_stop(edit self, process: u32, signal: Signal) {
   if @processes[process].stop_signal is not none { return }
   @processes[process].stop_signal = signal
   @alert_all(process)
 }
 
-fn Kernel.is_stopping(self, slot: u32) -> Bool {
+fn State.is_stopping(self, slot: u32) -> Bool {
   @processes[@threads[slot].process].stop_signal is not none
 }
 
-fn Kernel.join_stop(edit self, slot: u32) {
+fn State.join_stop(edit self, slot: u32) {
   process = @threads[slot].process
   @threads[slot].join_stop()
   @woken.remove(slot)
@@ -23,7 +23,7 @@ fn Kernel.join_stop(edit self, slot: u32) {
 }
 
 // A stop is completed either by a thread that joins it, or by one that exits instead.
-fn Kernel.report_if_stopped(edit self, process: u32) {
+fn State.report_if_stopped(edit self, process: u32) {
   if @processes[process].completed_stop() is some(signal) {
     @notify_parent(process, :stopped(signal))
   }
@@ -34,12 +34,12 @@ fn Process.completed_stop(self) -> Signal? {
 }
 
 // A stop that was never completed is simply called off, and the parent hears of neither.
-fn Kernel.continue_process(edit self, process: u32) {
+fn State.continue_process(edit self, process: u32) {
   if @processes[process].completed_stop() is not none { @notify_parent(process, :continued) }
   @end_stop(process)
 }
 
-fn Kernel.end_stop(edit self, process: u32) {
+fn State.end_stop(edit self, process: u32) {
   if @processes[process].stop_signal.take() is none { return }
   if @processes[process].notice is some(:stopped(_)) { _ = @withdraw_notice(process) }
   @processes[process].stopped_threads = 0

@@ -25,12 +25,12 @@ pub data Report { thread: ThreadId, event: Event }
 // with its process, it reports that stop.
 pub fn Kernel.attach(edit self, debugger: ThreadId, id: ThreadId, options: Options = Options {})
     fails Refusal {
-  tracer = @find_caller(debugger)
-  slot = @find_thread(id)
-  if @threads[slot].process == @threads[tracer].process { fail Refusal.own_process }
-  if @threads[slot].status is not none { fail Refusal.has_exited }
-  if @threads[slot].debugger() is not none { fail Refusal.already_traced }
-  @trace(tracer, slot, options)
+  tracer = @state.find_caller(debugger)
+  slot = @state.find_thread(id)
+  if @state.threads[slot].process == @state.threads[tracer].process { fail Refusal.own_process }
+  if @state.threads[slot].status is not none { fail Refusal.has_exited }
+  if @state.threads[slot].debugger() is not none { fail Refusal.already_traced }
+  @state.trace(tracer, slot, options)
 }
 
 // Attaches to every live thread of a process that the debugger isn't already tracing, or else to
@@ -41,45 +41,45 @@ pub fn Kernel.attach_process(
   id: ProcessId,
   options: Options = Options {},
 ) fails Refusal {
-  tracer = @find_caller(debugger)
-  process = @find_process(id)
-  if process == @threads[tracer].process { fail Refusal.own_process }
-  if @processes[process].live_threads == 0 { fail Refusal.has_exited }
+  tracer = @state.find_caller(debugger)
+  process = @state.find_process(id)
+  if process == @state.threads[tracer].process { fail Refusal.own_process }
+  if @state.processes[process].live_threads == 0 { fail Refusal.has_exited }
 
-  var next = @members.first(process)
+  var next = @state.members.first(process)
   while next is some(slot) {
-    if @threads[slot].status is none
-        and @threads[slot].debugger() is some(other)
+    if @state.threads[slot].status is none
+        and @state.threads[slot].debugger() is some(other)
         and other != tracer {
       fail Refusal.already_traced
     }
 
-    next = @members.after(slot)
+    next = @state.members.after(slot)
   }
 
   // A thread that has exited is only still here if it has a debugger.
-  next = @members.first(process)
+  next = @state.members.first(process)
   while next is some(slot) {
-    if @threads[slot].debugger() is none { @trace(tracer, slot, options) }
-    next = @members.after(slot)
+    if @state.threads[slot].debugger() is none { @state.trace(tracer, slot, options) }
+    next = @state.members.after(slot)
   }
 }
 
 // Stops tracing a thread, whether or not it's stopped. If it had made a stop that the debugger
 // hadn't collected, that's reported here.
 pub fn Kernel.detach(edit self, debugger: ThreadId, id: ThreadId) -> Stop? fails Refusal {
-  claim succeeds == (old self).is_tracing_live(debugger, id)
+  claim succeeds == (old @state).is_tracing_live(debugger, id)
   claim if succeeds {
-    (old self).thread(id) is some(before)
-      and @thread(id) is some(after)
+    (old @state).thread(id) is some(before)
+      and @state.thread(id) is some(after)
       and result == before.unreported_stop()
       and after.debugger() is none
       and after.is_running() == (not before.is_job_stopped)
   }
 
-  slot = @find_live_tracee(debugger, id)
-  stop = @threads[slot].unreported_stop()
-  @untrace(slot)
+  slot = @state.find_live_tracee(debugger, id)
+  stop = @state.threads[slot].unreported_stop()
+  @state.untrace(slot)
   stop
 }
 
@@ -87,19 +87,19 @@ pub fn Kernel.detach(edit self, debugger: ThreadId, id: ThreadId) -> Stop? fails
 // `thread`. If there's none yet, the debugger is woken when there may be.
 pub fn Kernel.next_event(edit self, debugger: ThreadId, thread: ThreadId? = none) -> Report?
     fails Refusal {
-  slot = try @find_eventful(@find_caller(debugger), thread)
-  event = @threads[slot].report() else panic("a thread is queued only with an event")
-  report = Report { thread: @thread_id(slot), event }
+  slot = try @state.find_eventful(@state.find_caller(debugger), thread)
+  event = @state.threads[slot].report() else panic("a thread is queued only with an event")
+  report = Report { thread: @state.thread_id(slot), event }
   if event is :exited(_) {
-    @untrace(slot)
-  } else if @threads[slot].status is none {
-    @events.remove(slot)
+    @state.untrace(slot)
+  } else if @state.threads[slot].status is none {
+    @state.events.remove(slot)
   }
 
   report
 }
 
-fn Kernel.find_eventful(self, tracer: u32, thread: ThreadId?) -> u32? {
+fn State.find_eventful(self, tracer: u32, thread: ThreadId?) -> u32? {
   if thread is some(id) {
     slot = @find_tracee(tracer, id)
     return if @events.is_queued(slot) { slot } else { none }
@@ -109,13 +109,13 @@ fn Kernel.find_eventful(self, tracer: u32, thread: ThreadId?) -> u32? {
   @events.first(tracer)
 }
 
-fn Kernel.find_tracee(self, tracer: u32, id: ThreadId) -> u32 {
+fn State.find_tracee(self, tracer: u32, id: ThreadId) -> u32 {
   slot = @find_thread(id)
   if @threads[slot].debugger() != tracer { fail Refusal.not_traced }
   slot
 }
 
-spec fn Kernel.is_tracing_live(self, debugger: ThreadId, id: ThreadId) -> Bool {
+spec fn State.is_tracing_live(self, debugger: ThreadId, id: ThreadId) -> Bool {
   @thread(debugger) is some(caller)
     and caller.is_running()
     and @thread(id) is some(thread)
@@ -123,13 +123,13 @@ spec fn Kernel.is_tracing_live(self, debugger: ThreadId, id: ThreadId) -> Bool {
     and thread.status is none
 }
 
-fn Kernel.find_live_tracee(self, debugger: ThreadId, id: ThreadId) -> u32 {
+fn State.find_live_tracee(self, debugger: ThreadId, id: ThreadId) -> u32 {
   slot = @find_tracee(@find_caller(debugger), id)
   if @threads[slot].status is not none { fail Refusal.has_exited }
   slot
 }
 
-fn Kernel.trace(edit self, tracer: u32, slot: u32, options: Options) {
+fn State.trace(edit self, tracer: u32, slot: u32, options: Options) {
   @threads[slot].attach(tracer, options)
   @tracees.push(tracer, slot)
   @gates.close(slot)
@@ -137,7 +137,7 @@ fn Kernel.trace(edit self, tracer: u32, slot: u32, options: Options) {
 }
 
 // The newborn stops, and its creator goes on. So a birth is one event, which names them both.
-fn Kernel.follow_birth(edit self, creator: u32, slot: u32) {
+fn State.follow_birth(edit self, creator: u32, slot: u32) {
   tracer = @threads[creator].debugger() else return
   options = @threads[creator].options() else panic("a traced thread has options")
   is_fork = @threads[slot].process != @threads[creator].process
@@ -149,7 +149,7 @@ fn Kernel.follow_birth(edit self, creator: u32, slot: u32) {
 }
 
 // A thread that has exited was only being kept for its debugger, so its parent can now be told.
-fn Kernel.untrace(edit self, slot: u32) {
+fn State.untrace(edit self, slot: u32) {
   was_held = @threads[slot].is_held()
   @threads[slot].detach()
   @tracees.remove(slot)
@@ -158,18 +158,18 @@ fn Kernel.untrace(edit self, slot: u32) {
   if @threads[slot].status is not none { @release_thread(slot) }
 }
 
-fn Kernel.hold(edit self, slot: u32, stop: Stop) {
+fn State.hold(edit self, slot: u32, stop: Stop) {
   @threads[slot].hold(stop)
   @woken.remove(slot)
   @notify_debugger(slot)
 }
 
-fn Kernel.hold_for_group_stop(edit self, slot: u32) {
+fn State.hold_for_group_stop(edit self, slot: u32) {
   signal = @processes[@threads[slot].process].stop_signal else panic("its process is stopping")
   @hold(slot, :group_stop(signal))
 }
 
-fn Kernel.notify_debugger(edit self, slot: u32) {
+fn State.notify_debugger(edit self, slot: u32) {
   tracer = @threads[slot].debugger() else panic("only a traced thread has events")
   @events.push(tracer, slot)
   @wake(tracer)
