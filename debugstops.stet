@@ -13,7 +13,7 @@ import ./tables/ids { Ids }
 import ./tables/queues { Queues }
 
 part kernel/lifecycle, kernel/parents, kernel/hooks, kernel/delivery, kernel/job_control
-part kernel/tracing, kernel/control
+part kernel/tracing, kernel/control, kernel/invariant
 
 pub type Action = signals.Action
 
@@ -53,6 +53,7 @@ Refusal is Shown {
 
 // R is the host's own record of a thread's registers.
 pub type Kernel<R: Plain> { state: State, frames: List<R> }
+  claim @state.is_sound() and @frames.size == @state.threads.size
   // A birth fills an unused frame. Otherwise registers change only through these two.
   claim every pub method except [spawn, clone, fork, registers, write_registers] {
     identical(@frames, old @frames)
@@ -74,6 +75,7 @@ type State {
   events: Queues,    // Each debugger's threads that have an event to report, oldest first.
   woken: Queues,     // One queue, of the threads that the host should run.
 }
+  claim @tables_fit()
 
 type Process {
   parent: u32? = none,
@@ -93,11 +95,13 @@ pub fn Kernel.new(blank: R, max_threads: Capacity, max_processes: Capacity) -> K
 }
 
 fn State.new(max_threads: Capacity, max_processes: Capacity) -> State {
+  claim result.is_sound() and result.threads.size == max_threads
+
   thread_ids = Ids.new(max_threads)
   State {
     gates: Gates.new(thread_ids),
     thread_ids,
-    threads: List.filled(max_threads, Thread.new(0)),
+    threads: List.filled(max_threads, Thread.unused()),
     process_ids: Ids.new(max_processes),
     processes: List.filled(max_processes, Process {}),
     members: Queues.new(max_processes, max_threads),
@@ -124,8 +128,12 @@ pub fn Kernel.process_of(self, id: ThreadId) -> ProcessId fails Refusal {
 
 // Lists the threads of a process that haven't exited, oldest first.
 pub fn Kernel.threads_of(self, id: ProcessId) -> List<ThreadId> fails Refusal {
-  var found = List<ThreadId>(), next = @state.members.first(@state.find_process(id))
+  process = @state.find_process(id)
+  var found = List<ThreadId>(), next = @state.members.first(process)
   while next is some(slot) {
+    invariant @state.members.is_walking(process, next)
+    decreases @state.members.distance_left(next)
+
     if @state.threads[slot].status is none { found.push(@state.thread_id(slot)) }
     next = @state.members.after(slot)
   }

@@ -45,23 +45,46 @@ pub fn Kernel.attach_process(
   process = @state.find_process(id)
   if process == @state.threads[tracer].process { fail Refusal.own_process }
   if @state.processes[process].live_threads == 0 { fail Refusal.has_exited }
+  if @state.has_other_debugger(process, tracer) { fail Refusal.already_traced }
+  @state.trace_all(tracer, process, options)
+}
 
-  var next = @state.members.first(process)
+fn State.has_other_debugger(self, process: u32, tracer: u32) -> Bool {
+  proved require process < @processes.size
+
+  var next = @members.first(process)
   while next is some(slot) {
-    if @state.threads[slot].status is none
-        and @state.threads[slot].debugger() is some(other)
+    invariant @members.is_walking(process, next)
+    decreases @members.distance_left(next)
+
+    if @threads[slot].status is none
+        and @threads[slot].debugger() is some(other)
         and other != tracer {
-      fail Refusal.already_traced
+      return true
     }
 
-    next = @state.members.after(slot)
+    next = @members.after(slot)
   }
 
-  // A thread that has exited is only still here if it has a debugger.
-  next = @state.members.first(process)
+  false
+}
+
+// A thread that has exited is only still here if it has a debugger.
+fn State.trace_all(edit self, tracer: u32, process: u32, options: Options) {
+  proved require @is_sound()
+    and process < @processes.size
+    and tracer < @threads.size
+    and @threads[tracer].status is none
+  claim @is_sound() and @threads.size == old @threads.size
+
+  var next = @members.first(process)
   while next is some(slot) {
-    if @state.threads[slot].debugger() is none { @state.trace(tracer, slot, options) }
-    next = @state.members.after(slot)
+    invariant @is_sound() and @threads.size == old @threads.size and @threads[tracer].status is none
+    invariant @members.is_walking(process, next)
+    decreases @members.distance_left(next)
+
+    if @threads[slot].debugger() is none { @trace(tracer, slot, options) }
+    next = @members.after(slot)
   }
 }
 
@@ -130,6 +153,12 @@ fn State.find_live_tracee(self, debugger: ThreadId, id: ThreadId) -> u32 {
 }
 
 fn State.trace(edit self, tracer: u32, slot: u32, options: Options) {
+  proved require @is_sound() and tracer < @threads.size and slot < @threads.size
+  proved require @threads[tracer].status is none
+    and @threads[slot].status is none
+    and @threads[slot].debugger() is none
+  claim @is_sound()
+
   @threads[slot].attach(tracer, options)
   @tracees.push(tracer, slot)
   @gates.close(slot)
@@ -138,6 +167,13 @@ fn State.trace(edit self, tracer: u32, slot: u32, options: Options) {
 
 // The newborn stops, and its creator goes on. So a birth is one event, which names them both.
 fn State.follow_birth(edit self, creator: u32, slot: u32) {
+  proved require @is_sound() and creator < @threads.size and slot < @threads.size
+  proved require @threads[creator].is_running()
+    and @threads[slot] == Thread.new(@threads[slot].process)
+  claim @is_sound()
+    and @threads.size == old @threads.size
+    and identical(@thread_ids, old @thread_ids)
+
   tracer = @threads[creator].debugger() else return
   options = @threads[creator].options() else panic("a traced thread has options")
   is_fork = @threads[slot].process != @threads[creator].process
@@ -150,21 +186,71 @@ fn State.follow_birth(edit self, creator: u32, slot: u32) {
 
 // A thread that has exited was only being kept for its debugger, so its parent can now be told.
 fn State.untrace(edit self, slot: u32) {
+  proved require @is_sound() and slot < @threads.size and @threads[slot].debugger() is not none
+  claim @is_sound()
+    and @threads.size == old @threads.size
+    and @processes.size == old @processes.size
+  claim @tracees.is_without(old @tracees, slot)
+  claim every other, thread in @threads {
+    before = (old @threads)[other]
+    if other == slot { thread.is_detached(before) } else { thread == before }
+  }
+
+  claim every other in 0..@threads.size {
+    other == slot or @thread_ids.entry(other) == (old @thread_ids).entry(other)
+  }
+
+  claim if @threads[slot].status is none { identical(@thread_ids, old @thread_ids) }
+
   was_held = @threads[slot].is_held()
   @threads[slot].detach()
   @tracees.remove(slot)
   @events.remove(slot)
   if was_held { @wake(slot) }
-  if @threads[slot].status is not none { @release_thread(slot) }
+  if @threads[slot].status is not none {
+    @release_thread(slot)
+    @report_if_gone(@threads[slot].process)
+  }
+}
+
+fn State.untrace_all(edit self, tracer: u32) {
+  proved require @is_sound() and tracer < @threads.size
+  claim @is_sound() and @has_let_go(old self, tracer)
+  claim every thread in @threads { thread.debugger() != tracer }
+
+  while @tracees.first(tracer) is some(tracee) {
+    invariant @is_sound() and @has_let_go(old self, tracer)
+    decreases @tracees.distance_left(@tracees.first(tracer))
+
+    @untrace(tracee)
+  }
+}
+
+// Some of a debugger's threads have been detached, and no other thread has changed.
+spec fn State.has_let_go(self, before: State, tracer: u32) -> Bool {
+  @threads.size == before.threads.size
+    and @processes.size == before.processes.size
+    and every slot, thread in @threads {
+      was = before.threads[slot]
+      thread == was or (was.debugger() == tracer and thread.is_detached(was))
+    }
 }
 
 fn State.hold(edit self, slot: u32, stop: Stop) {
+  proved require @is_sound() and slot < @threads.size and @threads[slot].can_be_held()
+  claim @is_sound()
+
   @threads[slot].hold(stop)
   @woken.remove(slot)
   @notify_debugger(slot)
 }
 
 fn State.hold_for_group_stop(edit self, slot: u32) {
+  proved require @is_sound()
+    and slot < @threads.size
+    and @threads[slot].can_be_held()
+    and @is_stopping(slot)
+
   signal = @processes[@threads[slot].process].stop_signal else panic("its process is stopping")
   @hold(slot, :group_stop(signal))
 }

@@ -150,7 +150,25 @@ pub spec fn Queues.owner_of(self, item: Int) -> u32? { try @order.rings.get(item
 pub spec fn Queues.ticket(self, item: Int) -> Int { @order.tickets.get(item) else 0 }
 pub spec fn Queues.next_ticket(self) -> Int { @order.next_ticket }
 
-spec fn Queues.is_without(self, before: Queues, item: Int) -> Bool {
+// These three are for a loop that walks a queue, and has got to `next`.
+pub spec fn Queues.is_walking(self, owner: u32, next: u32?) -> Bool {
+  if next is some(item) {
+    item < @item_count and @owner_of(item) == owner and @ticket(item) < @next_ticket()
+  } else {
+    true
+  }
+}
+
+pub spec fn Queues.has_passed(self, owner: u32, item: Int, next: u32?) -> Bool {
+  @owner_of(item) == owner
+    and if next is some(ahead) { @ticket(item) < @ticket(ahead) } else { true }
+}
+
+pub spec fn Queues.distance_left(self, next: u32?) -> Int {
+  if next is some(item) { @next_ticket() - @ticket(item) } else { 0 }
+}
+
+pub spec fn Queues.is_without(self, before: Queues, item: Int) -> Bool {
   @has_room(before.owner_count(), before.item_count)
     and @order.tickets == before.order.tickets
     and @next_ticket() == before.next_ticket()
