@@ -1,6 +1,6 @@
 // This file is only here for its proofs, and the package's users can't import it.
 
-import ./debugstops { Kernel, Options, ProcessId, Signal, ThreadId }
+import ./debugstops { Capacity, Kernel, Options, ProcessId, Signal, ThreadId }
 
 // Makes every call but `new` and `threads_of`. The claim covers all that each of them could do, and
 // the kernel's own claims are checked for this type of registers.
@@ -36,4 +36,9 @@ pub fn call_everything(
 
   kernel.exit_thread(thread, 0)
   kernel.exit_process(caller, 0)
+}
+
+// The two calls that allocate are made here, since a call that nothing makes isn't proved.
+pub fn call_the_rest(capacity: Capacity, process: ProcessId) -> List<ThreadId> {
+  Kernel<[Int; 4]>.new([0; 4], capacity, capacity).threads_of(process)
 }

@@ -51,6 +51,7 @@ pub fn Kernel.attach_process(
 
 fn State.has_other_debugger(self, process: u32, tracer: u32) -> Bool {
   proved require process < @processes.size
+  claim terminates
 
   var next = @members.first(process)
   while next is some(slot) {
@@ -76,6 +77,7 @@ fn State.trace_all(edit self, tracer: u32, process: u32, options: Options) {
     and tracer < @threads.size
     and @threads[tracer].status is none
   claim @is_sound() and @threads.size == old @threads.size
+  claim terminates
 
   var next = @members.first(process)
   while next is some(slot) {
@@ -123,6 +125,8 @@ pub fn Kernel.next_event(edit self, debugger: ThreadId, thread: ThreadId? = none
 }
 
 fn State.find_eventful(self, tracer: u32, thread: ThreadId?) -> u32? {
+  proved require tracer < @threads.size
+
   if thread is some(id) {
     slot = @find_tracee(tracer, id)
     return if @events.is_queued(slot) { slot } else { none }
@@ -217,6 +221,7 @@ fn State.untrace_all(edit self, tracer: u32) {
   proved require @is_sound() and tracer < @threads.size
   claim @is_sound() and @has_let_go(old self, tracer)
   claim every thread in @threads { thread.debugger() != tracer }
+  claim terminates
 
   while @tracees.first(tracer) is some(tracee) {
     invariant @is_sound() and @has_let_go(old self, tracer)
@@ -256,6 +261,10 @@ fn State.hold_for_group_stop(edit self, slot: u32) {
 }
 
 fn State.notify_debugger(edit self, slot: u32) {
+  proved require slot < @threads.size
+    and @threads[slot].debugger() is some(tracer)
+    and tracer < @threads.size
+
   tracer = @threads[slot].debugger() else panic("only a traced thread has events")
   @events.push(tracer, slot)
   @wake(tracer)

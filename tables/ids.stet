@@ -66,6 +66,7 @@ pub fn Ids.release(edit self, slot: u32) {
     return
   }
 
+  proof next_id_has_same_slot(@entries[slot], @entries.size)
   @entries[slot] = -next
   @free.push(0, slot)
 }
@@ -97,6 +98,11 @@ spec fn Ids.differs_only_at(self, before: Ids, slot: Int) -> Bool {
 }
 
 spec fn is_power_of_two(size: Int) -> Bool { 0 < size <= 1 << 31 and size & (size - 1) == 0 }
+
+proof fn next_id_has_same_slot(id: Id, size: Size) {
+  require is_power_of_two(size) and id + size <= Int.max_value()
+  claim (id + size) & (size - 1) == id & (size - 1) by bits
+}
 
 // Each id, whether in use or still to come, names its own slot, and only free slots are queued.
 spec fn is_numbered(entries: [Int], free: Queues) -> Bool {
