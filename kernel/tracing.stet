@@ -76,12 +76,20 @@ fn State.trace_all(edit self, tracer: u32, process: u32, options: Options) {
     and process < @processes.size
     and tracer < @threads.size
     and @threads[tracer].status is none
-  claim @is_sound() and @threads.size == old @threads.size
+    and @threads[tracer].process != process
+  claim @is_sound() and @keeps_traces(old self)
   claim terminates
 
   var next = @members.first(process)
   while next is some(slot) {
-    invariant @is_sound() and @threads.size == old @threads.size and @threads[tracer].status is none
+    invariant @is_sound() and @keeps_traces(old self)
+    invariant every other, thread in @threads {
+      was = (old @threads)[other]
+      thread.status == was.status
+        and thread.process == was.process
+        and (thread.debugger() is not none or thread == was)
+    }
+
     invariant @members.is_walking(process, next)
     decreases @members.distance_left(next)
 
@@ -102,6 +110,8 @@ pub fn Kernel.detach(edit self, debugger: ThreadId, id: ThreadId) -> Stop? fails
       and after.is_running() == (not before.is_job_stopped)
   }
 
+  claim @state.keeps_other_traces(old @state, id)
+
   slot = @state.find_live_tracee(debugger, id)
   stop = @state.threads[slot].unreported_stop()
   @state.untrace(slot)
@@ -112,6 +122,36 @@ pub fn Kernel.detach(edit self, debugger: ThreadId, id: ThreadId) -> Stop? fails
 // `thread`. If there's none yet, the debugger is woken when there may be.
 pub fn Kernel.next_event(edit self, debugger: ThreadId, thread: ThreadId? = none) -> Report?
     fails Refusal {
+  // It's refused only if the caller can't run, or has nothing that it could be asking about.
+  claim succeeds == any slot in 0..(old @state).threads.size {
+    (old @state).is_asked_about(debugger, thread, slot)
+  }
+
+  // It finds an event whenever there is one.
+  claim if succeeds and result is none {
+    identical(self, old self) and every slot, tracee in @state.threads {
+      not (@state.is_asked_about(debugger, thread, slot) and tracee.has_event())
+    }
+  }
+
+  // What it reports was owed to this debugger, and no longer is. An exit comes after the last stop.
+  claim if succeeds and result is some(report) {
+    (thread is none or thread == report.thread)
+      and @state.keeps_other_traces(old @state, report.thread)
+      and (old @state).thread(report.thread) is some(was)
+      and was.debugger() == (old @state).thread_ids.find(Int(debugger))
+      and match report.event {
+        :stopped(stop) => was.unreported_stop() == stop
+          and @state.thread(report.thread) is some(now)
+          and now.unreported_stop() is none
+          and (now.debugger(), now.status, now.is_held())
+            == (was.debugger(), was.status, was.is_held())
+        :exited(status) => was.unreported_stop() is none
+          and was.status == status
+          and @state.thread(report.thread) is none
+      }
+  }
+
   slot = try @state.find_eventful(@state.find_caller(debugger), thread)
   event = @state.threads[slot].report() else panic("a thread is queued only with an event")
   report = Report { thread: @state.thread_id(slot), event }
@@ -122,6 +162,15 @@ pub fn Kernel.next_event(edit self, debugger: ThreadId, thread: ThreadId? = none
   }
 
   report
+}
+
+spec fn State.is_asked_about(self, debugger: ThreadId, thread: ThreadId?, slot: Int) -> Bool {
+  require 0 <= slot < @threads.size
+
+  @thread(debugger) is some(caller)
+    and caller.is_running()
+    and @threads[slot].debugger() == @thread_ids.find(Int(debugger))
+    and if thread is some(id) { @thread_ids.entry(slot) == Int(id) } else { true }
 }
 
 fn State.find_eventful(self, tracer: u32, thread: ThreadId?) -> u32? {
@@ -161,7 +210,8 @@ fn State.trace(edit self, tracer: u32, slot: u32, options: Options) {
   proved require @threads[tracer].status is none
     and @threads[slot].status is none
     and @threads[slot].debugger() is none
-  claim @is_sound()
+    and @threads[slot].process != @threads[tracer].process
+  claim @is_sound() and @changes_only(old self, slot)
 
   @threads[slot].attach(tracer, options)
   @tracees.push(tracer, slot)
@@ -174,9 +224,13 @@ fn State.follow_birth(edit self, creator: u32, slot: u32) {
   proved require @is_sound() and creator < @threads.size and slot < @threads.size
   proved require @threads[creator].is_running()
     and @threads[slot] == Thread.new(@threads[slot].process)
-  claim @is_sound()
-    and @threads.size == old @threads.size
-    and identical(@thread_ids, old @thread_ids)
+  proved require every tracer in 0..@threads.size {
+    if @threads[creator].debugger() == u32.of(tracer) {
+      @threads[tracer].process != @threads[slot].process
+    }
+  }
+
+  claim @is_sound() and @changes_only(old self, slot)
 
   tracer = @threads[creator].debugger() else return
   options = @threads[creator].options() else panic("a traced thread has options")
@@ -191,14 +245,14 @@ fn State.follow_birth(edit self, creator: u32, slot: u32) {
 // A thread that has exited was only being kept for its debugger, so its parent can now be told.
 fn State.untrace(edit self, slot: u32) {
   proved require @is_sound() and slot < @threads.size and @threads[slot].debugger() is not none
-  claim @is_sound()
-    and @threads.size == old @threads.size
-    and @processes.size == old @processes.size
+  claim @is_sound() and @threads.size == old @threads.size
   claim @tracees.is_without(old @tracees, slot)
   claim every other, thread in @threads {
     before = (old @threads)[other]
     if other == slot { thread.is_detached(before) } else { thread == before }
   }
+
+  claim @keeps_statuses(old self)
 
   claim every other in 0..@threads.size {
     other == slot or @thread_ids.entry(other) == (old @thread_ids).entry(other)
@@ -234,16 +288,20 @@ fn State.untrace_all(edit self, tracer: u32) {
 // Some of a debugger's threads have been detached, and no other thread has changed.
 spec fn State.has_let_go(self, before: State, tracer: u32) -> Bool {
   @threads.size == before.threads.size
-    and @processes.size == before.processes.size
+    and @keeps_statuses(before)
     and every slot, thread in @threads {
       was = before.threads[slot]
-      thread == was or (was.debugger() == tracer and thread.is_detached(was))
+      (thread == was and @thread_ids.entry(slot) == before.thread_ids.entry(slot))
+        or (was.debugger() == tracer and thread.is_detached(was))
     }
 }
 
 fn State.hold(edit self, slot: u32, stop: Stop) {
   proved require @is_sound() and slot < @threads.size and @threads[slot].can_be_held()
-  claim @is_sound()
+  claim @is_sound() and @changes_only(old self, slot) and identical(@processes, old @processes)
+  claim @keeps_trace(old self, slot)
+    and @threads[slot].is_held()
+    and @threads[slot].unreported_stop() == stop
 
   @threads[slot].hold(stop)
   @woken.remove(slot)

@@ -82,6 +82,9 @@ pub fn Ids.id_at(self, slot: u32) -> Id {
 
 pub fn Ids.find(self, id: Id) -> u32? {
   claim if result is some(slot) { slot < @capacity() and @is_used(slot) and @entry(slot) == id }
+  claim every slot in 0..@capacity() {
+    if @entry(slot) == id { result == u32.of(slot) }
+  }
 
   slot = id & (@entries.size - 1)
   if @entries[slot] == id { u32(slot) } else { none }
