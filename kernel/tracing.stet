@@ -77,12 +77,12 @@ fn State.trace_all(edit self, tracer: u32, process: u32, options: Options) {
     and tracer < @threads.size
     and @threads[tracer].status is none
     and @threads[tracer].process != process
-  claim @is_sound() and @keeps_traces(old self)
+  claim @is_sound_after(old self) and @keeps_traces(old self)
   claim terminates
 
   var next = @members.first(process)
   while next is some(slot) {
-    invariant @is_sound() and @keeps_traces(old self)
+    invariant @is_sound_after(old self) and @keeps_traces(old self)
     invariant every other, thread in @threads {
       was = (old @threads)[other]
       thread.status == was.status
@@ -211,7 +211,7 @@ fn State.trace(edit self, tracer: u32, slot: u32, options: Options) {
     and @threads[slot].status is none
     and @threads[slot].debugger() is none
     and @threads[slot].process != @threads[tracer].process
-  claim @is_sound() and @changes_only(old self, slot)
+  claim @is_sound_after(old self) and @changes_only(old self, slot)
 
   @threads[slot].attach(tracer, options)
   @tracees.push(tracer, slot)
@@ -230,7 +230,7 @@ fn State.follow_birth(edit self, creator: u32, slot: u32) {
     }
   }
 
-  claim @is_sound() and @changes_only(old self, slot)
+  claim @is_sound_after(old self) and @changes_only(old self, slot)
 
   tracer = @threads[creator].debugger() else return
   options = @threads[creator].options() else panic("a traced thread has options")
@@ -245,7 +245,7 @@ fn State.follow_birth(edit self, creator: u32, slot: u32) {
 // A thread that has exited was only being kept for its debugger, so its parent can now be told.
 fn State.untrace(edit self, slot: u32) {
   proved require @is_sound() and slot < @threads.size and @threads[slot].debugger() is not none
-  claim @is_sound() and @threads.size == old @threads.size
+  claim @is_sound_after(old self) and @threads.size == old @threads.size
   claim @tracees.is_without(old @tracees, slot)
   claim every other, thread in @threads {
     before = (old @threads)[other]
@@ -273,12 +273,12 @@ fn State.untrace(edit self, slot: u32) {
 
 fn State.untrace_all(edit self, tracer: u32) {
   proved require @is_sound() and tracer < @threads.size
-  claim @is_sound() and @has_let_go(old self, tracer)
+  claim @is_sound_after(old self) and @has_let_go(old self, tracer)
   claim every thread in @threads { thread.debugger() != tracer }
   claim terminates
 
   while @tracees.first(tracer) is some(tracee) {
-    invariant @is_sound() and @has_let_go(old self, tracer)
+    invariant @is_sound_after(old self) and @has_let_go(old self, tracer)
     decreases @tracees.distance_left(@tracees.first(tracer))
 
     @untrace(tracee)
@@ -298,7 +298,9 @@ spec fn State.has_let_go(self, before: State, tracer: u32) -> Bool {
 
 fn State.hold(edit self, slot: u32, stop: Stop) {
   proved require @is_sound() and slot < @threads.size and @threads[slot].can_be_held()
-  claim @is_sound() and @changes_only(old self, slot) and identical(@processes, old @processes)
+  claim @is_sound_after(old self)
+    and @changes_only(old self, slot)
+    and identical(@processes, old @processes)
   claim @keeps_trace(old self, slot)
     and @threads[slot].is_held()
     and @threads[slot].unreported_stop() == stop
