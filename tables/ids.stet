@@ -57,7 +57,7 @@ pub fn Ids.allocate(edit self) -> u32? {
 }
 
 pub fn Ids.release(edit self, slot: u32) {
-  require @is_used(slot)
+  proved require @is_used(slot)
   claim not @is_used(slot) and @differs_only_at(old self, slot)
 
   // A slot that has run out of ids is retired, since starting over would revive the old ones.
@@ -74,7 +74,7 @@ pub fn Ids.release(edit self, slot: u32) {
 pub fn Ids.is_used(self, slot: Int) -> Bool { 0 <= slot < @entries.size and @entries[slot] > 0 }
 
 pub fn Ids.id_at(self, slot: u32) -> Id {
-  require @is_used(slot)
+  proved require @is_used(slot)
   claim @find(result) == slot
 
   @entries[slot]

@@ -41,14 +41,14 @@ pub fn Queues.new(owners: Capacity, items: Capacity) -> Queues {
 }
 
 pub fn Queues.is_queued(self, item: u32) -> Bool {
-  require item < @item_count
+  proved require item < @item_count
   claim result == (@owner_of(item) is not none)
 
   @links[item].next != item
 }
 
 pub fn Queues.first(self, owner: u32) -> u32? {
-  require owner < @owner_count()
+  proved require owner < @owner_count()
   claim if result is some(item) {
     item < @item_count and @owner_of(item) == owner and 0 < @ticket(item) < @next_ticket()
   }
@@ -64,7 +64,7 @@ pub fn Queues.first(self, owner: u32) -> u32? {
 
 // Returns the item that follows this one, which has to be queued.
 pub fn Queues.after(self, item: u32) -> u32? {
-  require item < @item_count
+  proved require item < @item_count
   claim if @owner_of(item) is not none and result is some(next) {
     next < @item_count
       and @owner_of(next) == @owner_of(item)
@@ -84,7 +84,7 @@ pub fn Queues.after(self, item: u32) -> u32? {
 }
 
 fn Queues.item_after(self, link: u32) -> u32? {
-  require link < @links.size
+  proved require link < @links.size
 
   next = @links[link].next
   if next < @item_count { next } else { none }
@@ -92,7 +92,7 @@ fn Queues.item_after(self, link: u32) -> u32? {
 
 // Adds an item at the back. One that's already queued keeps its place.
 pub fn Queues.push(edit self, owner: u32, item: u32) {
-  require owner < @owner_count() and item < @item_count
+  proved require owner < @owner_count() and item < @item_count
   claim @has_room((old self).owner_count(), (old self).item_count)
   claim every other in 0..@item_count {
     if other == item and (old self).owner_of(item) is none {
@@ -119,7 +119,7 @@ pub fn Queues.push(edit self, owner: u32, item: u32) {
 
 // Takes an item out of whichever queue it's in, if any.
 pub fn Queues.remove(edit self, item: u32) {
-  require item < @item_count
+  proved require item < @item_count
   claim @is_without(old self, item)
 
   Link { previous, next } = @links[item]
@@ -130,7 +130,7 @@ pub fn Queues.remove(edit self, item: u32) {
 }
 
 pub fn Queues.pop(edit self, owner: u32) -> u32? {
-  require owner < @owner_count()
+  proved require owner < @owner_count()
   claim result == (old self).first(owner)
   claim if result is some(item) { @is_without(old self, item) } else { identical(self, old self) }
 
