@@ -189,7 +189,7 @@ fn dispatch(edit kernel: Kernel<Int>, call: Call) -> Answer {
 
 test "random runs reach every refusal, stop, report and signal" {
   var answers = Set<Text>(), sent = Set<Signal>()
-  for seed in 0..20 {
+  for seed in 0..60 {
     var world = World.new(u64(seed))
     for _ in 0..1500 {
       (call, answer) = world.step()
