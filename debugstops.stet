@@ -16,7 +16,7 @@ import ./tables/ids { Ids }
 import ./tables/queues { Queues }
 
 part kernel/lifecycle, kernel/parents, kernel/hooks, kernel/delivery, kernel/job_control
-part kernel/tracing, kernel/control, kernel/invariant, kernel/promises
+part kernel/tracing, kernel/control, kernel/invariant, kernel/promises, kernel/steps
 
 pub type Action = signals.Action
 
@@ -56,7 +56,9 @@ Refusal is Shown {
 
 // R is the host's own record of a thread's registers.
 pub type Kernel<R: Plain> { state: State, frames: List<R> }
+  // kernel/invariant.stet and kernel/promises.stet say what these mean.
   claim @state.is_sound() and @frames.size == @state.threads.size
+  // Only a debugger itself takes an event, a hold or a trace from its thread, or else its death.
   claim every pub method except [registers, next_event, detach, resume] {
     @state.keeps_traces(old @state)
   }

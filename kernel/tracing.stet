@@ -285,17 +285,6 @@ fn State.untrace_all(edit self, tracer: u32) {
   }
 }
 
-// Some of a debugger's threads have been detached, and no other thread has changed.
-spec fn State.has_let_go(self, before: State, tracer: u32) -> Bool {
-  @threads.size == before.threads.size
-    and @keeps_statuses(before)
-    and every slot, thread in @threads {
-      was = before.threads[slot]
-      (thread == was and @thread_ids.entry(slot) == before.thread_ids.entry(slot))
-        or (was.debugger() == tracer and thread.is_detached(was))
-    }
-}
-
 fn State.hold(edit self, slot: u32, stop: Stop) {
   proved require @is_sound() and slot < @threads.size and @threads[slot].can_be_held()
   claim @is_sound_after(old self)
