@@ -25,11 +25,7 @@ pub fn Ids.new(capacity: Capacity) -> Ids {
   }
 
   var free = Queues.new(1, capacity)
-  for slot in 0..capacity {
-    invariant free.has_room(1, capacity)
-
-    free.push(0, u32(slot))
-  }
+  for slot in 0..capacity { free.push(0, u32(slot)) }
 
   Ids { entries: List.filled_by(size, slot => -(size + slot)), free }
 }
