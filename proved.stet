@@ -2,7 +2,7 @@
 
 import ./debugstops { Capacity, Kernel, Options, ProcessId, Signal, ThreadId }
 
-// Makes every call but `new` and `threads_of`. The claim covers all that each of them could do, and
+// Makes every call but `new` and `threads_of`. The claims cover all that each of them could do, and
 // the kernel's own claims are checked for this type of registers.
 pub fn call_everything(
   edit kernel: Kernel<[Int; 4]>,
@@ -13,6 +13,7 @@ pub fn call_everything(
   options: Options,
 ) {
   claim never allocates
+  claim terminates
 
   frame = kernel.read_registers(caller, thread)
   _ = (kernel.spawn(frame), kernel.clone(caller, frame), kernel.fork(caller, frame))
