@@ -61,3 +61,13 @@ test "a stop signal that was continued while the debugger had it doesn't stop th
   _ = kernel.detach(debugger, app)
   expect kernel.return_to_user(app) == :proceed and kernel.wait_child(shell) is none
 }
+
+test "a debugger that hands a stop signal back doesn't undo the continue that came meanwhile" {
+  var (kernel, shell, app, debugger) = traced_app()
+  kernel.signal_thread(app, :tstp)
+  expect_stop(edit kernel, debugger, app, :signal(:tstp))
+  kernel.signal_thread(app, :cont)
+  kernel.substitute_signal(debugger, app, :tstp)
+  _ = kernel.detach(debugger, app)
+  expect kernel.return_to_user(app) == :proceed and kernel.wait_child(shell) is none
+}
