@@ -1,7 +1,7 @@
 // Watches random runs from outside for the harms that NOTES.md rules out. It knows only what the
 // callers were told, and nothing of how the kernel decides.
 
-import debugstops { ChildReport, Kernel, Options, ProcessId, Report, ThreadId }
+import debugstops { ChildReport, Kernel, Options, ProcessId, Report, Signal, ThreadId }
 import ./world { Answer, Call, World, perform, stop_signals }
 
 type Seen {
@@ -12,6 +12,7 @@ type Seen {
   options: Options = Options {},
   owes_report: Bool = false,  // It has stopped, and its debugger hasn't heard.
   is_held: Bool = false,      // It has stopped for its debugger, which hasn't let it go.
+  signal: Signal? = none,     // The last one that its debugger was told of.
 }
 
 type Watcher {
@@ -57,7 +58,9 @@ fn Watcher.watch(edit self, before: Kernel<Int>, call: Call, answer: Answer) {
     :signal_thread => @note_signal(@threads[thread].process, call)
     :signal_process => @note_signal(process, call)
     :substitute_signal => if call.flag and stop_signals.has(call.signal) {
-      @sent_stop.add(@threads[thread].process)
+      // One stop signal in place of another isn't a new request to stop.
+      seen = @threads[thread]
+      if not stop_signals.any(signal => signal == seen.signal) { @sent_stop.add(seen.process) }
     }
     :attach => @note_attach(before, call, thread)
     :attach_process => for member in before.threads_of(process) {
@@ -106,6 +109,7 @@ fn Watcher.watch_report(edit self, debugger: ThreadId, report: Report) {
   // Rule 2: each report of a stop answers one stop, and an exit comes after them all.
   expect seen.owes_report == (report.event is :stopped(_))
   seen.owes_report = false
+  if report.event is :stopped(:signal(signal)) { seen.signal = signal }
   if report.event is :exited(_) {
     expect not seen.is_alive
     @note_untraced(report.thread)

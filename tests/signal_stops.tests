@@ -1,4 +1,6 @@
+import debugstops { Kernel, Signal, ThreadId, UserReturn }
 import ./helpers { child_change, expect_stop, traced_app }
+import ./world { stop_signals }
 
 test "a debugger passes a signal on, drops it or substitutes another" {
   var (kernel, _, app, debugger) = traced_app()
@@ -70,4 +72,40 @@ test "a debugger that hands a stop signal back doesn't undo the continue that ca
   kernel.substitute_signal(debugger, app, :tstp)
   _ = kernel.detach(debugger, app)
   expect kernel.return_to_user(app) == :proceed and kernel.wait_child(shell) is none
+}
+
+test "a signal that's swapped for its like acts as if that had been sent, whatever follows it" {
+  var (traced, _, app, debugger) = traced_app()
+  for signal in [Signal.cont, :ttou, :usr1] { traced.catch_signal(app, signal) }
+  var untraced = copy traced
+  _ = untraced.detach(debugger, app)
+
+  signals: List<Signal> = stop_signals + [:cont, :usr1, :winch]
+  reported = each(signals)
+  chosen = if stop_signals.has(reported) { each(stop_signals) } else { reported }
+  untraced.signal_thread(app, chosen)
+  traced.signal_thread(app, reported)
+  expect_stop(edit traced, debugger, app, :signal(reported))
+
+  // The debugger may change its mind.
+  if each(false, true) { traced.substitute_signal(debugger, app, none) }
+  for _ in 0..each(0..=2) {
+    later = each(Signal.cont, :ttou, :winch)
+    untraced.signal_thread(app, later)
+    traced.signal_thread(app, later)
+  }
+
+  traced.substitute_signal(debugger, app, chosen)
+  _ = traced.detach(debugger, app)
+  expect way_out(edit traced, app) == way_out(edit untraced, app)
+}
+
+// Returns all that a thread is told on its way to user mode.
+fn way_out(edit kernel: Kernel<Int>, thread: ThreadId) -> Set<UserReturn> {
+  var answers = Set<UserReturn>()
+  loop {
+    answer = kernel.return_to_user(thread)
+    answers.add(answer)
+    if answer is not :handle(_) { return answers }
+  }
 }
