@@ -29,4 +29,5 @@
 - A process ends with the first status that it's given, or else with its last thread's code. Each of its threads dies in its next hook, and can't clone or fork meanwhile.
 - Signals aren't counted or masked, and a thread takes its own before its process's. No `chld` is sent, since `wait_child` wakes the parent.
 - Sending `cont` discards the stop signals that haven't taken effect, even one that a debugger is looking at, and sending a stop signal discards `cont`. A stopped process takes other signals only after it's continued, apart from `kill`.
+- A debugger can't bring a discarded signal back by substituting it, or one stop signal for another. Substituting isn't sending, so a substituted `cont` continues nothing.
 - A parent hears of a continue only if the stop was complete. A process with no parent is forgotten as it ends.

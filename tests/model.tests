@@ -17,6 +17,7 @@ type Task {
   place: Place = :way_out,
   pending: Set<Signal> = Set<Signal>(),
   passed: Signal? = none,
+  canceled: List<Signal> = [],  // What the signals that were sent since its last stop discard.
   is_skipping: Bool = false,
   is_job_stopped: Bool = false,
   debugger: ThreadId? = none,
@@ -165,13 +166,18 @@ fn Model.answer_debugger(edit self, call: Call) -> Answer fails Refusal {
       @tasks[thread].is_skipping = true
     }
     :substitute_signal => {
-      if task.held is not some(:signal(_)) { fail Refusal.wrong_stop }
-      @tasks[thread].passed = if call.flag { call.signal } else { none }
+      some(:signal(shown)) = task.held else fail Refusal.wrong_stop
+      is_stale = task.canceled.has(shown) and are_alike(shown, call.signal)
+      @tasks[thread].passed = if call.flag and not is_stale { call.signal } else { none }
     }
     else => @tasks[thread].held = none
   }
 
   :done
+}
+
+fn are_alike(a: Signal, b: Signal) -> Bool {
+  a == b or (stop_signals.has(a) and stop_signals.has(b))
 }
 
 fn Model.tracee(self, call: Call) -> read Task fails Refusal {
@@ -289,6 +295,7 @@ fn Model.send(edit self, process: ProcessId, signal: Signal) {
 
   @jobs[process].pending.retain(pending => not canceled.has(pending))
   for id in @tasks_of(process) {
+    @tasks[id].canceled.extend(canceled)
     @tasks[id].pending.retain(pending => not canceled.has(pending))
     if @tasks[id].passed is some(passed) and canceled.has(passed) { @tasks[id].passed = none }
   }
@@ -329,6 +336,7 @@ fn Model.attach(edit self, own: ProcessId, call: Call) fails Refusal {
 
 fn Model.hold(edit self, id: ThreadId, stop: Stop) {
   @tasks[id].held = stop
+  @tasks[id].canceled.clear()
   @tasks[id].wants_interrupt = false
   @mail.push(Report { thread: id, event: :stopped(stop) })
 }

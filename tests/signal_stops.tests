@@ -74,6 +74,27 @@ test "a debugger that hands a stop signal back doesn't undo the continue that ca
   expect kernel.return_to_user(app) == :proceed and kernel.wait_child(shell) is none
 }
 
+test "after a continue, a debugger can still choose to stop or to end a process" {
+  var (kernel, shell, app, debugger) = traced_app()
+  kernel.signal_thread(app, :tstp)
+  expect_stop(edit kernel, debugger, app, :signal(:tstp))
+  kernel.signal_thread(app, :cont)
+  chosen = each(Signal.term, :stop)
+  if chosen is :stop {
+    kernel.resume(debugger, app)
+    expect_stop(edit kernel, debugger, app, :signal(:cont))
+  }
+
+  kernel.substitute_signal(debugger, app, chosen)
+  _ = kernel.detach(debugger, app)
+  outcome = (kernel.return_to_user(app), child_change(edit kernel, shell))
+  if chosen is :stop {
+    expect outcome == (:stopped, :stopped(:stop))
+  } else {
+    expect outcome == (:exited, :exited(:killed(:term)))
+  }
+}
+
 test "a signal that's swapped for its like acts as if that had been sent, whatever follows it" {
   var (traced, _, app, debugger) = traced_app()
   for signal in [Signal.cont, :ttou, :usr1] { traced.catch_signal(app, signal) }
