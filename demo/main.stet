@@ -37,21 +37,26 @@ fn main() -> u8 {
 }
 
 fn run() {
+  var machine = Machine.new()
+  while machine.kernel.next_woken() is some(thread) { machine.run_thread(thread) }
+}
+
+fn Machine.new() -> Machine {
   var kernel = Kernel<Registers>.new(Registers {}, max_threads: 4, max_processes: 3)
   shell = kernel.spawn(Registers {})
   debugger = kernel.spawn(Registers {})
   app = kernel.fork(shell, Registers {})
   kernel.attach_process(debugger, kernel.process_of(app), Options { stops_at_syscalls: true })
+  Machine { kernel, shell, debugger }
+}
 
-  var machine = Machine { kernel, shell, debugger }
-  while machine.kernel.next_woken() is some(thread) {
-    if thread == shell {
-      machine.run_shell()
-    } else if thread == debugger {
-      machine.run_debugger()
-    } else {
-      machine.run_app(thread)
-    }
+fn Machine.run_thread(edit self, thread: ThreadId) {
+  if thread == @shell {
+    @run_shell()
+  } else if thread == @debugger {
+    @run_debugger()
+  } else {
+    @run_app(thread)
   }
 }
 

@@ -24,3 +24,24 @@ test "the file survives, and the shell hears of the exit after the debugger" {
 
     """
 }
+
+test "the machine outlives an app that's killed before its stop is collected"
+    with Console = FakeStdout.new() {
+  var machine = Machine.new()
+  threads = machine.run_turns(3)
+  machine.kernel.signal_thread(threads[2], :kill)
+  _ = machine.run_turns(100)
+  expect Console.out.utf8_lossy().ends_with("shell: the app exited(killed(kill))\n")
+}
+
+// Returns the threads that ran, which are fewer than `turns` if the machine went quiet.
+fn Machine.run_turns(edit self, turns: Size) -> List<ThreadId> {
+  var threads = List<ThreadId>()
+  for _ in 0..turns {
+    thread = @kernel.next_woken() else break
+    @run_thread(thread)
+    threads.push(thread)
+  }
+
+  threads
+}
