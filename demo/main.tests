@@ -34,6 +34,16 @@ test "the machine outlives an app that's killed before its stop is collected"
   expect Console.out.utf8_lossy().ends_with("shell: the app exited(killed(kill))\n")
 }
 
+test "the shell hears of the app's end, whatever the app is sent and whenever"
+    with Console = FakeStdout.new() {
+  var machine = Machine.new()
+  app = machine.kernel.process_of(machine.run_turns(3)[2])
+  _ = machine.run_turns(each(0..40))
+  machine.kernel.signal_process(app, each(Signal.all)) catch :no_such_process {}
+  _ = machine.run_turns(100)
+  expect Console.out.utf8_lossy().count("shell: the app exited") == 1
+}
+
 // Returns the threads that ran, which are fewer than `turns` if the machine went quiet.
 fn Machine.run_turns(edit self, turns: Size) -> List<ThreadId> {
   var threads = List<ThreadId>()
