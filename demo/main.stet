@@ -123,7 +123,8 @@ fn Machine.inspect(edit self, report: Report) {
     return
   }
 
-  registers = @kernel.read_registers(@debugger, thread)
+  // A stop is reported even if its process has since begun to end, but the thread isn't held.
+  registers = @kernel.read_registers(@debugger, thread) catch :not_stopped { return }
   match stop {
     :syscall_entry => if app_code[registers.pc] is :unlink(_) {
       @kernel.skip_syscall(@debugger, thread)
