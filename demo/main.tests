@@ -44,6 +44,15 @@ test "the shell hears of the app's end, whatever the app is sent and whenever"
   expect Console.out.utf8_lossy().count("shell: the app exited") == 1
 }
 
+test "a debugger that's killed lets the app go" with Console = FakeStdout.new() {
+  var machine = Machine.new()
+  _ = machine.run_turns(3)
+  machine.kernel.signal_thread(machine.debugger, :kill)
+  _ = machine.run_turns(100)
+  output = Console.out.utf8_lossy()
+  expect not output.contains("debugger:") and output.contains("shell: the app exited")
+}
+
 // Returns the threads that ran, which are fewer than `turns` if the machine went quiet.
 fn Machine.run_turns(edit self, turns: Size) -> List<ThreadId> {
   var threads = List<ThreadId>()
