@@ -53,6 +53,20 @@ test "a debugger that's killed lets the app go" with Console = FakeStdout.new() 
   expect not output.contains("debugger:") and output.contains("shell: the app exited")
 }
 
+test "no thread is left with a signal that it hasn't taken" with Console = FakeStdout.new() {
+  var machine = Machine.new()
+  threads = machine.run_turns(3)
+  _ = machine.run_turns(each(0..40))
+  machine.kernel.signal_thread(
+    each(threads),
+    each(Signal.kill, :term, :stop, :winch),
+  ) catch :no_such_thread {}
+  _ = machine.run_turns(100)
+  for thread in threads {
+    expect machine.kernel.registers(thread) is none or not machine.kernel.is_interrupted(thread)
+  }
+}
+
 // Returns the threads that ran, which are fewer than `turns` if the machine went quiet.
 fn Machine.run_turns(edit self, turns: Size) -> List<ThreadId> {
   var threads = List<ThreadId>()
