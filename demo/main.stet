@@ -50,13 +50,13 @@ fn Machine.new() -> Machine {
   Machine { kernel, shell, debugger }
 }
 
+// The shell and the debugger are written in Stet, and nothing traces their calls. They still have
+// to return to user mode, since that's where a thread takes its signals.
 fn Machine.run_thread(edit self, thread: ThreadId) {
-  if thread == @shell {
-    @run_shell()
-  } else if thread == @debugger {
-    @run_debugger()
-  } else {
+  if thread != @shell and thread != @debugger {
     @run_app(thread)
+  } else if @reach_user_mode(thread) {
+    if thread == @shell { @run_shell() } else { @run_debugger() }
   }
 }
 
