@@ -35,6 +35,7 @@ type Job {
   is_stopped: Bool = false,
   status: Status? = none,
   notice: ChildChange? = none,
+  notice_age: Int = 0,  // In calls.
 }
 
 type Model {
@@ -69,6 +70,11 @@ test "the kernel agrees with a plain model" (seed: u64) {
 
 fn Task.is_running(self) -> Bool { @status is none and @held is none and not @is_job_stopped }
 
+fn Job.post(edit self, change: ChildChange) {
+  if @notice != change { @notice_age = 0 }
+  @notice = change
+}
+
 fn Model.has_work(self, task: Task) -> Bool {
   job = @jobs[task.process]
   has_signal = not task.pending.is_empty() or not job.pending.is_empty()
@@ -83,7 +89,8 @@ fn Model.live_tasks_of(self, process: ProcessId) -> List<ThreadId> {
   @tasks_of(process).filter(id => @tasks[id].status is none)
 }
 
-// The kernel's own answer is a hint for what's left open: new ids, and which report goes first.
+// The kernel's own answer is a hint for what's left open: new ids, and the order of two children
+// that changed in one call.
 fn Model.answer(edit self, call: Call, hint: Answer) -> Answer fails Refusal {
   Call { kind, caller, thread, process, signal, .. } = call
   match kind {
@@ -120,7 +127,7 @@ fn Model.answer_caller(edit self, call: Call, hint: Answer) -> Answer fails Refu
     :enter_syscall => return :entered(@enter(caller))
     :return_to_user => return :returned(@leave(caller))
     :wait_child => return :child(@wait(own, call, hint))
-    :next_event => return :event(@collect(call, hint))
+    :next_event => return :event(@collect(call))
     :exit_thread | :exit_process => {
       if kind is :exit_process { @doom(own, :code(number)) }
       @die(caller, @jobs[own].status else :code(number))
@@ -289,7 +296,7 @@ fn Model.send(edit self, process: ProcessId, signal: Signal) {
   if stop_signals.has(signal) { canceled = [:cont] }
   if signal is :cont {
     canceled = stop_signals
-    if @jobs[process].is_stopped { @jobs[process].notice = :continued }
+    if @jobs[process].is_stopped { @jobs[process].post(:continued) }
     @jobs[process].stop_signal = none
   }
 
@@ -308,7 +315,11 @@ fn Model.doom(edit self, process: ProcessId, status: Status) {
 fn Model.die(edit self, id: ThreadId, status: Status) {
   @tasks[id].status = status
   if @live_tasks_of(@tasks[id].process).is_empty() { @doom(@tasks[id].process, status) }
-  if @tasks[id].debugger is not none { @mail.push(Report { thread: id, event: :exited(status) }) }
+  if @tasks[id].debugger is none { return }
+
+  // An exit goes straight after its thread's unread stop.
+  at = @mail.find_where(unread => unread.thread == id).map(stop => stop + 1) else @mail.size
+  @mail.insert(at, Report { thread: id, event: :exited(status) })
 }
 
 fn Model.attach(edit self, own: ProcessId, call: Call) fails Refusal {
@@ -353,7 +364,7 @@ fn Model.untrace(edit self, id: ThreadId) {
   @mail.retain(report => report.thread != id)
 }
 
-fn Model.collect(edit self, call: Call, hint: Answer) -> Report? fails Refusal {
+fn Model.collect(edit self, call: Call) -> Report? fails Refusal {
   var wanted = @tasks.filter((_, task) => task.debugger == call.caller).keys()
   if call.flag {
     _ = @tracee(call)
@@ -361,7 +372,6 @@ fn Model.collect(edit self, call: Call, hint: Answer) -> Report? fails Refusal {
   }
 
   if wanted.is_empty() { fail Refusal.no_tracees }
-  if hint is :event(some(chosen)) and wanted.has(chosen.thread) { wanted = [chosen.thread] }
   report = @mail.remove(try @mail.find_where(unread => wanted.has(unread.thread)))
   if report.event is :exited(_) { @untrace(report.thread) }
   report
@@ -372,8 +382,11 @@ fn Model.wait(edit self, own: ProcessId, call: Call, hint: Answer) -> ChildRepor
   var wanted =
     @jobs.filter((id, job) => job.parent == own and (not call.flag or id == call.process)).keys()
   if wanted.is_empty() { fail Refusal.no_child }
+  wanted.retain(id => @jobs[id].notice is not none)
+  age = try wanted.map(id => @jobs[id].notice_age).max()
+  wanted.retain(id => @jobs[id].notice_age == age)
   if hint is :child(some(chosen)) and wanted.has(chosen.process) { wanted = [chosen.process] }
-  process = try wanted.first_where(id => @jobs[id].notice is not none)
+  process = wanted[0]
   change = try @jobs[process].notice.take()
   if change is :exited(_) { @jobs.swap_remove(process) }
   ChildReport { process, change }
@@ -403,11 +416,12 @@ fn Model.settle_job(edit self, process: ProcessId) {
   was_stopped = job.is_stopped
   job.is_stopped = job.stop_signal is not none and live.all(id => @tasks[id].is_job_stopped)
   if job.is_stopped and not was_stopped and job.stop_signal is some(signal) {
-    job.notice = :stopped(signal)
+    job.post(:stopped(signal))
   }
 
   if not job.is_stopped and job.notice is some(:stopped(_)) { job.notice = none }
-  if @tasks_of(process).is_empty() and job.status is some(status) { job.notice = :exited(status) }
+  if @tasks_of(process).is_empty() and job.status is some(status) { job.post(:exited(status)) }
   if job.parent is some(parent) and @live_tasks_of(parent).is_empty() { job.parent = none }
+  job.notice_age += 1
   @jobs[process] = job
 }

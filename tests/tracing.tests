@@ -126,3 +126,17 @@ test "a thread that keeps stopping doesn't starve the others" {
     expect kernel.return_to_user(thread) == :stopped
   }
 }
+
+test "a thread's exit follows its uncollected stop, even ahead of another thread's older stop" {
+  var (kernel, shell, app, debugger) = traced_app()
+  other = kernel.fork(shell, 0)
+  kernel.attach(debugger, other)
+  for thread in [app, other] {
+    kernel.interrupt(debugger, thread)
+    expect kernel.return_to_user(thread) == :stopped
+  }
+
+  kernel.signal_thread(app, :kill)
+  expect kernel.return_to_user(app) == :exited
+  for thread in [app, app, other] { expect kernel.next_event(debugger)?.thread == thread }
+}
