@@ -136,7 +136,12 @@ pub fn Kernel.registers(self, id: ThreadId) -> edit R? {
 pub proof fn only_a_running_thread_has_registers(kernel: Kernel<[Int; 4]>, id: ThreadId) {
   claim (kernel.registers(id) is not none)
     == (kernel.state.thread(id) is some(thread) and thread.is_running())
+
+  // They're its own, so running one thread can't change those of another that's stopped.
+  claim kernel.registers(id) is none or kernel.registers(id) == kernel.frame(id)
 }
+
+spec fn Kernel.frame(self, id: ThreadId) -> R? { @frames.get(try @state.thread_ids.find(Int(id))) }
 
 // Returns the next thread that the host should run, because it's new, is no longer stopped, or may
 // have something to stop waiting for.
