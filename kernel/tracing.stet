@@ -25,6 +25,8 @@ pub data Report { thread: ThreadId, event: Event }
 // with its process, it reports that stop.
 pub fn Kernel.attach(edit self, debugger: ThreadId, id: ThreadId, options: Options = Options {})
     fails Refusal {
+  claim @state.changes_only_traces(old @state)
+
   tracer = @state.find_caller(debugger)
   slot = @state.find_thread(id)
   if @state.threads[slot].process == @state.threads[tracer].process { fail Refusal.own_process }
@@ -41,6 +43,8 @@ pub fn Kernel.attach_process(
   id: ProcessId,
   options: Options = Options {},
 ) fails Refusal {
+  claim @state.changes_only_traces(old @state)
+
   tracer = @state.find_caller(debugger)
   process = @state.find_process(id)
   if process == @state.threads[tracer].process { fail Refusal.own_process }
@@ -77,12 +81,13 @@ fn State.trace_all(edit self, tracer: u32, process: u32, options: Options) {
     and tracer < @threads.size
     and @threads[tracer].status is none
     and @threads[tracer].process != process
-  claim @is_sound_after(old self) and @keeps_traces(old self)
+  claim @is_sound_after(old self) and @keeps_traces(old self) and @changes_only_traces(old self)
   claim terminates
 
   var next = @members.first(process)
   while next is some(slot) {
     invariant @is_sound_after(old self) and @keeps_traces(old self)
+    invariant @changes_only_traces(old self)
     invariant every other, thread in @threads {
       was = (old @threads)[other]
       thread.status == was.status
@@ -111,6 +116,7 @@ pub fn Kernel.detach(edit self, debugger: ThreadId, id: ThreadId) -> Stop? fails
   }
 
   claim @state.keeps_other_traces(old @state, id)
+  claim @state.changes_only_traces(old @state)
 
   slot = @state.find_live_tracee(debugger, id)
   stop = @state.threads[slot].unreported_stop()
@@ -212,6 +218,7 @@ fn State.trace(edit self, tracer: u32, slot: u32, options: Options) {
     and @threads[slot].debugger() is none
     and @threads[slot].process != @threads[tracer].process
   claim @is_sound_after(old self) and @changes_only(old self, slot)
+  claim @changes_only_traces(old self)
 
   @threads[slot].attach(tracer, options)
   @tracees.push(tracer, slot)
