@@ -26,6 +26,14 @@ pub data Report { thread: ThreadId, event: Event }
 pub fn Kernel.attach(edit self, debugger: ThreadId, id: ThreadId, options: Options = Options {})
     fails Refusal {
   claim @state.changes_only_traces(old @state)
+  claim succeeds
+    == ((old @state).thread(id) is some(thread)
+      and thread.status is none
+      and thread.debugger() is none
+      and (old @state).runs_outside(debugger, thread.process))
+  claim if succeeds {
+    @state.is_tracing_live(debugger, id) and @state.thread(id)?.options() == options
+  }
 
   tracer = @state.find_caller(debugger)
   slot = @state.find_thread(id)
@@ -36,7 +44,8 @@ pub fn Kernel.attach(edit self, debugger: ThreadId, id: ThreadId, options: Optio
 }
 
 // Attaches to every live thread of a process that the debugger isn't already tracing, or else to
-// none of them. No thread can be born in between, so none is missed.
+// none of them. No thread can be born in between, so none is missed. A thread that it was already
+// tracing keeps its options.
 pub fn Kernel.attach_process(
   edit self,
   debugger: ThreadId,
@@ -44,6 +53,21 @@ pub fn Kernel.attach_process(
   options: Options = Options {},
 ) fails Refusal {
   claim @state.changes_only_traces(old @state)
+  claim succeeds == (old @state).can_attach_process(debugger, id)
+
+  // It takes every thread of the process that had no debugger, and touches no other.
+  claim if succeeds {
+    every slot, now in @state.threads {
+      was = (old @state).threads[slot]
+      if was.process == @state.process_ids.find(Int(id))
+          and was.status is none
+          and was.debugger() is none {
+        now.debugger() == @state.thread_ids.find(Int(debugger)) and now.options() == options
+      } else {
+        now == was
+      }
+    }
+  }
 
   tracer = @state.find_caller(debugger)
   process = @state.find_process(id)
@@ -53,12 +77,38 @@ pub fn Kernel.attach_process(
   @state.trace_all(tracer, process, options)
 }
 
+spec fn State.runs_outside(self, id: ThreadId, process: u32) -> Bool {
+  @thread(id) is some(thread) and thread.is_running() and thread.process != process
+}
+
+spec fn State.can_attach_process(self, debugger: ThreadId, id: ProcessId) -> Bool {
+  tracer = @thread_ids.find(Int(debugger)) else return false
+  process = @process_ids.find(Int(id)) else return false
+  @runs_outside(debugger, process)
+    and @processes[process].live_threads > 0
+    and every thread in @threads {
+      not (thread.lives_in(process) and thread.has_other_debugger(tracer))
+    }
+}
+
 fn State.has_other_debugger(self, process: u32, tracer: u32) -> Bool {
   proved require process < @processes.size
+  claim result == any slot, thread in @threads {
+    @members.owner_of(slot) == process
+      and thread.status is none
+      and thread.has_other_debugger(tracer)
+  }
+
   claim terminates
 
   var next = @members.first(process)
   while next is some(slot) {
+    invariant every earlier, thread in @threads {
+      not (@members.has_passed(process, earlier, next)
+        and thread.status is none
+        and thread.has_other_debugger(tracer))
+    }
+
     invariant @members.is_walking(process, next)
     decreases @members.distance_left(next)
 
@@ -82,19 +132,14 @@ fn State.trace_all(edit self, tracer: u32, process: u32, options: Options) {
     and @threads[tracer].status is none
     and @threads[tracer].process != process
   claim @is_sound_after(old self) and @keeps_traces(old self) and @changes_only_traces(old self)
+  claim @has_traced(old self, tracer, process, options, none)
   claim terminates
 
   var next = @members.first(process)
   while next is some(slot) {
     invariant @is_sound_after(old self) and @keeps_traces(old self)
     invariant @changes_only_traces(old self)
-    invariant every other, thread in @threads {
-      was = (old @threads)[other]
-      thread.status == was.status
-        and thread.process == was.process
-        and (thread.debugger() is not none or thread == was)
-    }
-
+    invariant @has_traced(old self, tracer, process, options, next)
     invariant @members.is_walking(process, next)
     decreases @members.distance_left(next)
 
@@ -219,6 +264,7 @@ fn State.trace(edit self, tracer: u32, slot: u32, options: Options) {
     and @threads[slot].process != @threads[tracer].process
   claim @is_sound_after(old self) and @changes_only(old self, slot)
   claim @changes_only_traces(old self)
+  claim @threads[slot].debugger() == tracer and @threads[slot].options() == options
 
   @threads[slot].attach(tracer, options)
   @tracees.push(tracer, slot)
