@@ -41,5 +41,7 @@ pub fn call_everything(
 
 // The two calls that allocate are made here, since a call that nothing makes isn't proved.
 pub fn call_the_rest(capacity: Capacity, process: ProcessId) -> List<ThreadId> {
+  claim terminates
+
   Kernel<[Int; 4]>.new([0; 4], capacity, capacity).threads_of(process)
 }
