@@ -65,3 +65,18 @@ test "a thread that's born while its process is stopping reports its birth, and 
   expect kernel.return_to_user(newborn) == :stopped
   expect event(edit kernel, debugger) == :stopped(:group_stop(:stop))
 }
+
+test "a debugger that's leaving finds the newborns that it hadn't heard of, and lets them go" {
+  var (kernel, _, app, debugger) = traced_app(Options { follows_forks: true })
+  newborns = [kernel.clone(app, 0), kernel.fork(app, 0)]
+  _ = kernel.detach(debugger, app)
+  expect newborns.all(newborn => kernel.registers(newborn) is none)
+
+  for _ in newborns {
+    report = kernel.next_event(debugger) else panic("each newborn has its birth to report")
+    _ = kernel.detach(debugger, report.thread)
+  }
+
+  expect kernel.next_event(debugger) fails :no_tracees
+  for newborn in newborns { expect kernel.return_to_user(newborn) == :proceed }
+}
