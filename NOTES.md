@@ -3,8 +3,6 @@
 ## Open questions
 - **Should detaching from a thread also free the newborns that its debugger hasn't heard of?** Here `detach` is about one thread. So a debugger that detaches from all that it knows, and asks for no more events, leaves such a newborn held until the debugger dies. Freeing it would lose its birth's report, against "each stop is reported exactly once". README.md says how to leave safely, and the alternative is a call that detaches from everything.
 - **Should a signal that will be ignored interrupt a waiting call?** Here it does, and it's for the host to restart the call. Linux drops such a signal as it's sent, unless the thread is traced.
-- **Does "each stop is reported exactly once" bind parents too?** It's taken to be about the debugger's stops. A parent gets POSIX's rule: it hears of a process's stop at most once, and not at all if the process continues or is killed before it asks, since the report would then be false.
-- **May a debugger run one thread of a stopped process?** Linux lets it, and the parent then believes in a stop that isn't so. Here it may not: a thread that's resumed stays stopped with its process until that's continued.
 
 ## Rules that must always hold
 1. Nobody changes a stopped thread's registers but the debugger that it's stopped for, and a debugger can't change those of a thread that's running.
@@ -25,6 +23,7 @@
 - A thread may be woken when it has nothing to do, as after a system call that started out interrupted and didn't wait.
 - Any stop answers an `interrupt`, and interrupting a thread that's already held does nothing.
 - A thread that's held in another stop joins its process's stop only once it's resumed, and the parent hears nothing until then.
+- A debugger can't run one thread of a stopped process. A thread that's resumed stays stopped with its process until that's continued.
 - `kill` can't be held up, and is reported only as an exit. A stop that it overtakes is still reported first, but the debugger can no longer act on that stop.
 - A debugger can't detach from a thread that has exited. It has to collect the exit.
 - A thread whose exit hasn't been collected can still be sent a signal. It never takes it, but what happens on sending still does, so `kill` ends its process and `cont` continues it.
@@ -33,4 +32,5 @@
 - Signals aren't counted or masked, and a thread takes its own before its process's. No `chld` is sent, since `wait_child` wakes the parent.
 - Sending `cont` discards the stop signals that haven't taken effect, even one that a debugger is looking at, and sending a stop signal discards `cont`. A stopped process takes other signals only after it's continued, apart from `kill`.
 - A debugger can't bring a discarded signal back by substituting it, or one stop signal for another. Substituting isn't sending, so a substituted `cont` continues nothing.
+- "Exactly once" binds the debugger. A parent gets POSIX's rule: it hears of a process's stop at most once, and not at all if the process continues or is killed before it asks.
 - A parent hears of a continue only if the stop was complete. A process with no parent is forgotten as it ends.
