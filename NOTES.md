@@ -1,7 +1,6 @@
 # Notes
 
 ## Open questions
-- **Should detaching from a thread also free the newborns that its debugger hasn't heard of?** Here `detach` is about one thread. So a debugger that detaches from all that it knows, and asks for no more events, leaves such a newborn held until the debugger dies. Freeing it would lose its birth's report, against "each stop is reported exactly once". README.md says how to leave safely, and the alternative is a call that detaches from everything.
 - **Should a signal that will be ignored interrupt a waiting call?** Here it does, and it's for the host to restart the call. Linux drops such a signal as it's sent, unless the thread is traced.
 
 ## Rules that must always hold
@@ -13,6 +12,7 @@
 6. A thread whose birth a debugger is following runs nothing before the debugger has seen it.
 7. An untraced thread pays one flag test to enter or leave the kernel, and tracing allocates nothing.
 8. A host that follows README.md's steps never leaves a thread stopped or waiting once it could go on.
+9. Once `detach_all` has succeeded, no thread is traced by that debugger or held for it, and it has missed no stop or exit.
 
 ## Other rules
 - A debugger is one thread, and not its whole process. It can't trace its own process, and a thread has at most one debugger. Who may trace or signal whom is for the host to decide.

@@ -48,6 +48,7 @@ pub table Refusal    | message: Str {
   no_tracees         | "the caller isn't tracing any thread"
   not_stopped        | "that thread isn't in a stop that the caller has collected"
   wrong_stop         | "that can't be done in this kind of stop"
+  has_events         | "the caller has a stop or an exit to collect"
 }
 
 Refusal is Shown {
@@ -60,7 +61,7 @@ pub type Kernel<R: Plain> { state: State, frames: List<R> }
   claim @state.is_sound() and @frames.size == @state.threads.size
   claim every process in 0..@state.processes.size { not @state.hides_exit(process) }
   // Only a debugger itself takes an event, a hold or a trace from its thread, or else its death.
-  claim every pub method except [registers, next_event, detach, resume] {
+  claim every pub method except [registers, next_event, detach, detach_all, resume] {
     @state.keeps_traces(old @state)
   }
   claim every pub method except [registers, next_woken] { @state.gives_wakeups(old @state) }

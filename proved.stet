@@ -34,6 +34,7 @@ pub fn call_everything(
   kernel.substitute_signal(caller, thread, signal)
   kernel.resume(caller, thread)
   _ = kernel.detach(caller, thread)
+  kernel.detach_all(caller)
 
   kernel.exit_thread(thread, 0)
   kernel.exit_process(caller, 0)

@@ -169,6 +169,35 @@ pub fn Kernel.detach(edit self, debugger: ThreadId, id: ThreadId) -> Stop? fails
   stop
 }
 
+// Detaches from all of the debugger's threads. It's refused until the debugger has collected their
+// events, so that none is lost.
+pub fn Kernel.detach_all(edit self, debugger: ThreadId) fails Refusal {
+  spec caller = (old @state).thread_ids.find(Int(debugger))
+
+  claim succeeds
+    == ((old @state).find_running(debugger) is not none and every thread in (old @state).threads {
+      not (thread.debugger() == caller and thread.has_event())
+    })
+
+  // Each of its threads loses its trace, and no other changes.
+  claim @state.changes_only_traces(old @state)
+  claim identical(@state.thread_ids, (old @state).thread_ids)
+  claim if succeeds {
+    every slot, now in @state.threads {
+      was = (old @state).threads[slot]
+      if was.debugger() == caller {
+        now.debugger() is none and now.is_running() == (not was.is_job_stopped)
+      } else {
+        now == was
+      }
+    }
+  }
+
+  tracer = @state.find_caller(debugger)
+  if @state.events.first(tracer) is not none { fail Refusal.has_events }
+  @state.untrace_all(tracer)
+}
+
 // Collects an event from whichever of the debugger's threads has had one for longest, or from one
 // `thread`. If there's none yet, the debugger is woken when there may be.
 pub fn Kernel.next_event(edit self, debugger: ThreadId, thread: ThreadId? = none) -> Report?
@@ -311,7 +340,9 @@ fn State.untrace(edit self, slot: u32) {
     other == slot or @thread_ids.entry(other) == (old @thread_ids).entry(other)
   }
 
-  claim if @threads[slot].status is none { identical(@thread_ids, old @thread_ids) }
+  claim if @threads[slot].status is none {
+    identical(@thread_ids, old @thread_ids) and identical(@processes, old @processes)
+  }
 
   was_held = @threads[slot].is_held()
   @threads[slot].detach()
@@ -327,11 +358,13 @@ fn State.untrace(edit self, slot: u32) {
 fn State.untrace_all(edit self, tracer: u32) {
   proved require @is_sound() and tracer < @threads.size
   claim @is_sound_after(old self) and @has_let_go(old self, tracer)
+  claim @forgets_only_exits(old self, tracer)
   claim every thread in @threads { thread.debugger() != tracer }
   claim terminates
 
   while @tracees.first(tracer) is some(tracee) {
     invariant @is_sound_after(old self) and @has_let_go(old self, tracer)
+    invariant @forgets_only_exits(old self, tracer)
     decreases @tracees.distance_left(@tracees.first(tracer))
 
     @untrace(tracee)

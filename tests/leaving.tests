@@ -1,17 +1,17 @@
-import debugstops { Kernel, ThreadId }
-import ./helpers { child_change, traced_app, woken }
+import debugstops { Kernel, Options, Report, ThreadId }
+import ./helpers { child_change, event, shell_and_app, traced_app, woken }
 import ./world { World }
 
-fn leave(edit kernel: Kernel<Int>, debugger: ThreadId, known: [ThreadId]) {
-  for thread in known {
-    _ = kernel.detach(debugger, thread) catch :not_traced | :has_exited {}
-  }
+// This is README.md's way to leave.
+fn leave(edit kernel: Kernel<Int>, debugger: ThreadId) {
+  while (kernel.next_event(debugger) catch :no_tracees { none }) is not none {}
+  kernel.detach_all(debugger)
 }
 
 test "a program can still be stopped after its debugger leaves during a birth" {
   var (kernel, shell, app, debugger) = traced_app()
   _ = kernel.clone(app, 0)
-  leave(edit kernel, debugger, known: [app])
+  leave(edit kernel, debugger)
 
   kernel.signal_process(kernel.process_of(app), :tstp)
   for thread in woken(edit kernel) { _ = kernel.return_to_user(thread) }
@@ -19,20 +19,15 @@ test "a program can still be stopped after its debugger leaves during a birth" {
 }
 
 test "a debugger that leaves at any moment frees the same threads as its death would" (seed: u64) {
-  var world = World.new(seed), threads = List<ThreadId>(), unheard = Set<ThreadId>()
+  var world = World.new(seed), threads = List<ThreadId>()
   for _ in 0..1500 {
     (_, answer) = world.step()
-    if answer is :born(thread, _) {
-      threads.push(thread)
-      if world.kernel.registers(thread) is none { unheard.add(thread) }
-    }
-
-    if answer is :event(some(report)) { unheard.swap_remove(report.thread) }
+    if answer is :born(thread, _) { threads.push(thread) }
     threads.retain(thread => world.kernel.process_of(thread) succeeds)
 
     for debugger in threads.filter(thread => world.kernel.registers(thread) is not none) {
       var left = copy world.kernel, died = copy world.kernel
-      leave(edit left, debugger, known: threads.filter(thread => not unheard.has(thread)))
+      leave(edit left, debugger)
       died.exit_thread(debugger, 0)
       for thread in threads {
         expect thread == debugger or left.registers(thread) == died.registers(thread)
@@ -41,4 +36,74 @@ test "a debugger that leaves at any moment frees the same threads as its death w
       expect left.next_event(debugger) fails :no_tracees
     }
   }
+}
+
+test "a debugger has to collect a birth before it leaves, and then the newborn runs" {
+  var (kernel, shell, app) = shell_and_app()
+  (debugger, other_debugger) = (kernel.spawn(0), kernel.spawn(0))
+  process = kernel.process_of(app)
+  kernel.attach_process(debugger, process)
+  worker = kernel.clone(app, 0)
+  expect kernel.detach_all(debugger) fails :has_events
+  expect kernel.attach(other_debugger, app) fails :already_traced
+
+  expect kernel.next_event(debugger) == Report { thread: worker, event: :stopped(:born(app)) }
+  _ = woken(edit kernel)
+  kernel.detach_all(debugger)
+  expect woken(edit kernel) == [worker] and kernel.return_to_user(worker) == :proceed
+  expect kernel.next_event(debugger) fails :no_tracees
+
+  kernel.signal_process(process, :tstp)
+  for thread in [app, worker] { expect kernel.return_to_user(thread) == :stopped }
+  expect child_change(edit kernel, shell) == :stopped(:tstp)
+}
+
+test "a debugger has to collect an exit before it leaves, and then the parent hears" {
+  var (kernel, shell, app, debugger) = traced_app()
+  kernel.exit_thread(app, 3)
+  expect kernel.detach_all(debugger) fails :has_events
+  expect kernel.wait_child(shell) is none
+
+  expect event(edit kernel, debugger) == :exited(:code(3))
+  kernel.detach_all(debugger)
+  expect child_change(edit kernel, shell) == :exited(:code(3))
+}
+
+test "leaving keeps a skipped call, a process's stop and another debugger's event" {
+  var (kernel, shell, app, debugger) = traced_app(Options { stops_at_syscalls: true })
+  expect kernel.enter_syscall(app) == :stopped
+  expect event(edit kernel, debugger) == :stopped(:syscall_entry)
+  kernel.skip_syscall(debugger, app)
+  kernel.write_registers(debugger, app, -13)
+
+  stopped = kernel.fork(shell, 0)
+  kernel.signal_thread(stopped, :stop)
+  expect kernel.return_to_user(stopped) == :stopped
+  kernel.attach(debugger, stopped)
+  expect event(edit kernel, debugger) == :stopped(:group_stop(:stop))
+
+  (other, other_debugger) = (kernel.fork(shell, 0), kernel.spawn(0))
+  kernel.attach(other_debugger, other)
+  kernel.interrupt(other_debugger, other)
+  expect kernel.return_to_user(other) == :stopped
+
+  kernel.detach_all(debugger)
+  expect kernel.enter_syscall(app) == :skip and kernel.registers(app) == -13
+  expect kernel.return_to_user(stopped) fails :not_running
+  kernel.signal_process(kernel.process_of(stopped), :cont)
+  expect kernel.return_to_user(stopped) == :proceed
+  expect event(edit kernel, other_debugger) == :stopped(:interrupted)
+}
+
+test "only a running thread can leave" {
+  var (kernel, _, app, debugger) = traced_app()
+  kernel.interrupt(debugger, app)
+  expect kernel.return_to_user(app) == :stopped
+  kernel.signal_thread(debugger, :stop)
+  expect kernel.return_to_user(debugger) == :stopped
+  expect kernel.detach_all(debugger) fails :not_running
+
+  kernel.signal_thread(debugger, :kill)
+  expect kernel.return_to_user(debugger) == :exited
+  expect kernel.detach_all(debugger) fails :no_such_thread
 }

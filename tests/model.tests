@@ -137,6 +137,11 @@ fn Model.answer_caller(edit self, call: Call, hint: Answer) -> Answer fails Refu
       if call.flag { @jobs[own].caught.add(signal) } else { @jobs[own].caught.swap_remove(signal) }
     }
     :attach | :attach_process => @attach(own, call)
+    :detach_all => {
+      traced = @tasks.filter((_, task) => task.debugger == caller).keys()
+      if @mail.any(report => traced.has(report.thread)) { fail Refusal.has_events }
+      for id in traced { @untrace(id) }
+    }
     else => return @answer_debugger(call)
   }
 

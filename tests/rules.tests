@@ -66,6 +66,11 @@ fn Watcher.watch(edit self, before: Kernel<Int>, call: Call, answer: Answer) {
     :attach_process => for member in before.threads_of(process) {
       if @threads[member].debugger != caller { @note_attach(before, call, member) }
     }
+    :detach_all => for tracee in @tracees_of(caller) {
+      // Rules 2 and 3: a debugger that has left has missed no stop or exit.
+      expect @threads[tracee].is_alive and not @threads[tracee].owes_report
+      @note_untraced(tracee)
+    }
     :interrupt => if not is_running(before, thread) and not @threads[thread].is_held {
       @note_stop(thread)
     }
@@ -145,11 +150,12 @@ fn Watcher.note_untraced(edit self, thread: ThreadId) {
   if not seen.is_alive { @threads.swap_remove(thread) }
 }
 
-fn Watcher.note_death(edit self, thread: ThreadId) {
-  for tracee in @threads.filter((_, seen) => seen.debugger == thread).keys() {
-    @note_untraced(tracee)
-  }
+fn Watcher.tracees_of(self, debugger: ThreadId) -> List<ThreadId> {
+  @threads.filter((_, seen) => seen.debugger == debugger).keys()
+}
 
+fn Watcher.note_death(edit self, thread: ThreadId) {
+  for tracee in @tracees_of(thread) { @note_untraced(tracee) }
   @threads[thread].is_alive = false
   if @threads[thread].debugger is none { @threads.swap_remove(thread) }
 }

@@ -26,6 +26,7 @@ pub table Kind      | weight: Size {
   attach            | 4
   attach_process    | 2
   detach            | 2
+  detach_all        | 1
   next_event        | 40
   interrupt         | 3
   read_registers    | 4
@@ -112,7 +113,7 @@ pub fn World.choose_call(edit self, caller: ThreadId? = none) -> Call {
       call.caller = caller else call.caller
       var trial = copy @kernel
       :refused(refusal) = perform(edit trial, call) else return call
-      is_rare = refusal is :exiting | :has_exited | :uncatchable | :wrong_stop
+      is_rare = refusal is :exiting | :has_events | :has_exited | :uncatchable | :wrong_stop
       if @rng.below(if is_rare { 4 } else { 200 }) == 0 { return call }
     }
   }
@@ -174,6 +175,7 @@ fn dispatch(edit kernel: Kernel<Int>, call: Call) -> Answer {
     :attach => kernel.attach(caller, thread, options)
     :attach_process => kernel.attach_process(caller, process, options)
     :detach => return :detached(kernel.detach(caller, thread))
+    :detach_all => kernel.detach_all(caller)
     :next_event => return :event(kernel.next_event(caller, if flag { thread } else { none }))
     :interrupt => kernel.interrupt(caller, thread)
     :read_registers => return :registers(kernel.read_registers(caller, thread))
