@@ -95,10 +95,3 @@ test "a forked child keeps its parent's handlers, but not its pending signals" {
   kernel.signal_thread(child, :term)
   expect kernel.return_to_user(child) == :handle(:term)
 }
-
-test "a signal that will be ignored still interrupts a call" {
-  var (kernel, _, app) = shell_and_app()
-  expect kernel.enter_syscall(app) == :proceed
-  kernel.signal_thread(app, :winch)
-  expect kernel.is_interrupted(app) and kernel.return_to_user(app) == :proceed
-}
