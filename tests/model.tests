@@ -6,7 +6,9 @@ import debugstops {
   ChildChange, ChildReport, Options, ProcessId, Refusal, Report, Signal, Status, Stop, SyscallEntry,
   ThreadId, UserReturn,
 }
-import ./world { Answer, Call, World, fatal_signals, max_processes, max_threads, stop_signals }
+import ./world {
+  Answer, Call, World, fatal_signals, ignored_signals, max_processes, max_threads, stop_signals,
+}
 
 type Place = user | entry | way_out
 
@@ -70,6 +72,10 @@ test "the kernel agrees with a plain model" (seed: u64) {
 
 fn Task.is_running(self) -> Bool { @status is none and @held is none and not @is_job_stopped }
 
+fn Job.ignores(self, signal: Signal) -> Bool {
+  (signal is :cont or ignored_signals.has(signal)) and not @caught.has(signal)
+}
+
 fn Job.post(edit self, change: ChildChange) {
   if @notice != change { @notice_age = 0 }
   @notice = change
@@ -99,13 +105,17 @@ fn Model.answer(edit self, call: Call, hint: Answer) -> Answer fails Refusal {
       task.registers = call.number
     }
     :signal_thread => {
-      @send((@tasks.get(thread) else fail Refusal.no_such_thread).process, signal)
-      @tasks[thread].pending.add(signal)
+      task = copy @tasks.get(thread) else fail Refusal.no_such_thread
+      @send(task.process, signal)
+      if task.debugger is not none or not @jobs[task.process].ignores(signal) {
+        @tasks[thread].pending.add(signal)
+      }
     }
     :signal_process => {
       if not @jobs.has(process) { fail Refusal.no_such_process }
       @send(process, signal)
-      @jobs[process].pending.add(signal)
+      is_traced = @live_tasks_of(process).any(id => @tasks[id].debugger is not none)
+      if is_traced or not @jobs[process].ignores(signal) { @jobs[process].pending.add(signal) }
     }
     else => {
       if not (@tasks.get(caller) else fail Refusal.no_such_thread).is_running() {
