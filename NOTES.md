@@ -1,7 +1,7 @@
 # Notes
 
 ## Open questions
-- **Should a signal that will be ignored interrupt a waiting call?** Here it does, and it's for the host to restart the call. Linux drops such a signal as it's sent, unless the thread is traced.
+None.
 
 ## Rules that must always hold
 1. Nobody changes a stopped thread's registers but the debugger that it's stopped for, and a debugger can't change those of a thread that's running.
@@ -13,6 +13,7 @@
 7. An untraced thread pays one flag test to enter or leave the kernel, and tracing allocates nothing.
 8. A host that follows README.md's steps never leaves a thread stopped or waiting once it could go on.
 9. Once `detach_all` has succeeded, no thread is traced by that debugger or held for it, and it has missed no stop or exit.
+10. An ignored signal never interrupts a process that nobody traced when it was sent.
 
 ## Other rules
 - A debugger is one thread, and not its whole process. It can't trace its own process, and a thread has at most one debugger. Who may trace or signal whom is for the host to decide.
@@ -30,6 +31,9 @@
 - A skipped call, a substituted signal and written registers all stand after the debugger detaches or dies. A signal that it hadn't decided on is delivered. Its threads are never killed with it.
 - A process ends with the first status that it's given, or else with its last thread's code. Each of its threads dies in its next hook, and can't clone or fork meanwhile.
 - Signals aren't counted or masked, and a thread takes its own before its process's. No `chld` is sent, since `wait_child` wakes the parent.
+- A signal is ignored if it's `chld`, `urg`, `winch` or `cont`, and the process doesn't catch it as it's sent. It's then dropped, if it's sent to a thread that has no debugger, or to a process none of whose live threads has one. Otherwise it's kept, so that a debugger can see it.
+- A dropped signal is never pending, wakes nobody and interrupts nothing. But a dropped `cont` still discards stop signals and continues its process, waking the threads that had stopped and telling the parent.
+- A signal that was kept stays pending, even if the handler or the debugger goes, or a later copy is dropped. One that was kept for a process interrupts its untraced threads too, and one of them may take it unseen.
 - Sending `cont` discards the stop signals that haven't taken effect, even one that a debugger is looking at, and sending a stop signal discards `cont`. A stopped process takes other signals only after it's continued, apart from `kill`.
 - A debugger can't bring a discarded signal back by substituting it, or one stop signal for another. Substituting isn't sending, so a substituted `cont` continues nothing.
 - "Exactly once" binds the debugger. A parent gets POSIX's rule: it hears of a process's stop at most once, and not at all if the process continues or is killed before it asks.

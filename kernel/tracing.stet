@@ -73,7 +73,7 @@ pub fn Kernel.attach_process(
   process = @state.find_process(id)
   if process == @state.threads[tracer].process { fail Refusal.own_process }
   if @state.processes[process].live_threads == 0 { fail Refusal.has_exited }
-  if @state.has_other_debugger(process, tracer) { fail Refusal.already_traced }
+  if @state.has_debugger(process, besides: tracer) { fail Refusal.already_traced }
   @state.trace_all(tracer, process, options)
 }
 
@@ -91,12 +91,13 @@ spec fn State.can_attach_process(self, debugger: ThreadId, id: ProcessId) -> Boo
     }
 }
 
-fn State.has_other_debugger(self, process: u32, tracer: u32) -> Bool {
+// Only a process's live threads count.
+fn State.has_debugger(self, process: u32, besides: u32? = none) -> Bool {
   proved require process < @processes.size
   claim result == any slot, thread in @threads {
     @members.owner_of(slot) == process
       and thread.status is none
-      and thread.has_other_debugger(tracer)
+      and thread.has_other_debugger(besides)
   }
 
   claim terminates
@@ -106,7 +107,7 @@ fn State.has_other_debugger(self, process: u32, tracer: u32) -> Bool {
     invariant every earlier, thread in @threads {
       not (@members.has_passed(process, earlier, next)
         and thread.status is none
-        and thread.has_other_debugger(tracer))
+        and thread.has_other_debugger(besides))
     }
 
     invariant @members.is_walking(process, next)
@@ -114,7 +115,7 @@ fn State.has_other_debugger(self, process: u32, tracer: u32) -> Bool {
 
     if @threads[slot].status is none
         and @threads[slot].debugger() is some(other)
-        and other != tracer {
+        and other != besides {
       return true
     }
 

@@ -1,5 +1,5 @@
-import debugstops { Signal }
-import ./helpers { child_change, shell_and_app, woken }
+import debugstops { Options, Signal }
+import ./helpers { child_change, expect_stop, shell_and_app, traced_app, woken }
 
 test "an ignored signal wakes no waiting thread, and a later handler doesn't run for it" {
   var (kernel, _, app) = shell_and_app()
@@ -45,4 +45,52 @@ test "an ignored cont that calls a stop off wakes only the threads that had stop
 
   kernel.signal_thread(each(app, worker), :cont)
   expect woken(edit kernel) == [app] and not kernel.is_interrupted(worker)
+}
+
+test "a debugger still sees an ignored signal that's sent to its thread or its thread's process" {
+  var (kernel, _, app, debugger) = traced_app(Options { follows_threads: false })
+  worker = kernel.clone(app, 0)
+  kernel.signal_thread(worker, :winch)
+  expect not kernel.is_interrupted(worker)
+
+  kernel.signal_thread(app, :winch)
+  expect_stop(edit kernel, debugger, app, :signal(:winch))
+  kernel.resume(debugger, app)
+  kernel.signal_process(kernel.process_of(app), :winch)
+  expect_stop(edit kernel, debugger, app, :signal(:winch))
+}
+
+test "a traced thread that has exited doesn't keep an ignored signal for its process" {
+  var (kernel, _, app, _) = traced_app(Options { follows_threads: false })
+  worker = kernel.clone(app, 0)
+  kernel.exit_thread(app, 0)
+  _ = woken(edit kernel)
+
+  kernel.signal_process(kernel.process_of(worker), :winch)
+  kernel.signal_thread(app, :winch)
+  expect woken(edit kernel) == [] and not kernel.is_interrupted(worker)
+}
+
+test "a signal that was kept for a debugger stays pending, though a later copy is dropped" {
+  var (kernel, _, app, debugger) = traced_app()
+  signal = each(Signal.chld, :urg, :winch, :cont)
+  kernel.signal_thread(app, signal)
+  _ = kernel.detach(debugger, app)
+  kernel.signal_thread(app, signal)
+  kernel.catch_signal(app, signal)
+  expect kernel.return_to_user(app) == :handle(signal) and kernel.return_to_user(app) == :proceed
+}
+
+test "a signal that was kept for a handler stays pending, though a later copy is dropped" {
+  var (kernel, _, app) = shell_and_app()
+  (process, signal) = (kernel.process_of(app), each(Signal.chld, :urg, :winch, :cont))
+  kernel.catch_signal(app, signal)
+  kernel.signal_process(process, signal)
+  expect woken(edit kernel) == [app]
+
+  kernel.catch_signal(app, signal, is_caught: false)
+  kernel.signal_process(process, signal)
+  expect woken(edit kernel) == [] and kernel.is_interrupted(app)
+  kernel.catch_signal(app, signal)
+  expect kernel.return_to_user(app) == :handle(signal) and kernel.return_to_user(app) == :proceed
 }
