@@ -42,6 +42,22 @@ fn run(count: Count, rounds: Int) {
     for _ in 0..rounds { untraced_round(edit kernel, threads) }
   })
 
+  measure("ignored signal", count, () => {
+    kernel.signal_process(process, :winch)
+    check(kernel.next_woken() is none)
+  })
+
+  kernel.attach_process(debugger, process)
+  measure("leave all threads", count, () => kernel.detach_all(debugger))
+
+  // The threads that aren't traced should add nothing to this.
+  measure("attach one and leave", count, () => {
+    for thread in threads {
+      kernel.attach(debugger, thread)
+      kernel.detach_all(debugger)
+    }
+  })
+
   measure("stop and continue", count, () => {
     kernel.signal_process(process, :stop)
     for thread in threads { check(kernel.return_to_user(thread) is :stopped) }
