@@ -14,6 +14,9 @@ None.
 8. A host that follows README.md's steps never leaves a thread stopped or waiting once it could go on.
 9. Once `detach_all` has succeeded, no thread is traced by that debugger or held for it, and it has missed no stop or exit.
 10. An ignored signal never interrupts a process that nobody traced when it was sent.
+11. A stepped thread runs at most one instruction before it stops or exits, unless its debugger has gone.
+12. A step, or a breakpoint that stopped a thread, never gives the program a signal that the debugger didn't choose, even if the debugger then leaves or dies.
+13. A program that imports the package proves and builds.
 
 ## Other rules
 - A debugger is one thread, and not its whole process. It can't trace its own process, and a thread has at most one debugger. Who may trace or signal whom is for the host to decide.
@@ -38,3 +41,8 @@ None.
 - A debugger can't bring a discarded signal back by substituting it, or one stop signal for another. Substituting isn't sending, so a substituted `cont` continues nothing.
 - "Exactly once" binds the debugger. A parent gets POSIX's rule: it hears of a process's stop at most once, and not at all if the process continues or is killed before it asks.
 - A parent hears of a continue only if the stop was complete. A process with no parent is forgotten as it ends.
+- `take_fault` is refused first as any call by that thread would be, then with `not_a_fault`, and then with `wrong_hook` if the thread is new or partway through a hook.
+- A fault, and likewise a finished step, comes before pending signals, an interrupt and joining the process's stop, but a thread whose process is ending just exits. A fault never merges with a pending copy of its signal, and a signal that was sent is always reported as `signal`.
+- A system call that's under way isn't a hook, so a fault is accepted there. If the call's exit was due to be reported, that follows the fault.
+- Any stop ends a step, whether or not its instruction has run, and so does the debugger's detaching or dying. A thread that's stopped with its process keeps its step until that's continued.
+- A step never makes a waiting system call give up, and a newborn doesn't inherit it.
