@@ -15,8 +15,9 @@ import ./kernel/thread { Thread }
 import ./tables/ids { Ids }
 import ./tables/queues { Queues }
 
-part kernel/lifecycle, kernel/parents, kernel/hooks, kernel/delivery, kernel/job_control
-part kernel/tracing, kernel/control, kernel/invariant, kernel/promises, kernel/steps
+part kernel/lifecycle, kernel/parents, kernel/hooks, kernel/faults, kernel/delivery
+part kernel/job_control, kernel/tracing, kernel/control
+part kernel/invariant, kernel/promises, kernel/steps
 
 pub type Action = signals.Action
 
@@ -49,6 +50,7 @@ pub table Refusal    | message: Str {
   not_stopped        | "that thread isn't in a stop that the caller has collected"
   wrong_stop         | "that can't be done in this kind of stop"
   has_events         | "the caller has a stop or an exit to collect"
+  not_a_fault        | "no instruction raises that signal"
 }
 
 Refusal is Shown {

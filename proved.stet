@@ -19,6 +19,7 @@ pub fn call_everything(
   _ = (kernel.spawn(frame), kernel.clone(caller, frame), kernel.fork(caller, frame))
   _ = (kernel.enter_syscall(caller), kernel.return_to_user(caller), kernel.is_interrupted(caller))
   _ = (kernel.next_woken(), kernel.wait_child(caller, process), kernel.next_event(caller, thread))
+  _ = kernel.take_fault(caller, signal)
   if edit kernel.registers(caller) is some(own) { own = frame }
 
   kernel.signal_thread(thread, signal)

@@ -28,6 +28,14 @@ pub fn traced_app(options: Options = Options {}) -> (Kernel<Int>, ThreadId, Thre
   (kernel, shell, app, debugger)
 }
 
+// The debugger has every option off, and has collected the stop.
+pub fn stopped_at_breakpoint() -> (Kernel<Int>, ThreadId, ThreadId, ThreadId) {
+  var (kernel, shell, app, debugger) = traced_app(Options { follows_threads: false })
+  expect kernel.take_fault(app, :trap) == :stopped and woken(edit kernel) == [debugger]
+  expect event(edit kernel, debugger) == :stopped(:breakpoint)
+  (kernel, shell, app, debugger)
+}
+
 pub fn event(edit kernel: Kernel<Int>, debugger: ThreadId) -> Event? {
   kernel.next_event(debugger)?.event
 }

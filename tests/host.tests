@@ -4,7 +4,7 @@
 import debugstops { Kernel, Options, ThreadId }
 import random { Rng }
 import ./helpers { event, traced_app, woken }
-import ./world { Call, Kind, World, perform }
+import ./world { Call, Kind, World, fault_signals, perform }
 
 // Where the host has left a thread. Only one in user mode runs without being woken.
 type Place =
@@ -69,7 +69,11 @@ fn Host.step(edit self) {
 
 fn Host.run(edit self, thread: ThreadId) {
   match @places.get(thread) else :stopped_leaving {
-    :user_mode => if @rng.below(4) == 0 { @leave(thread) } else { @enter(thread) }
+    :user_mode => match @rng.below(40) {
+      0 => @fault(thread)
+      1..=10 => @leave(thread)
+      else => @enter(thread)
+    }
     :stopped_entering => @enter(thread)
     :stopped_leaving => @leave(thread)
     :sleeping => if @world.kernel.is_interrupted(thread) { @leave(thread) }
@@ -91,8 +95,16 @@ fn Host.enter(edit self, thread: ThreadId) {
   }
 }
 
-fn Host.leave(edit self, thread: ThreadId) {
-  :returned(way) = @world.make(@hook(:return_to_user, thread)) else panic("the hook was refused")
+fn Host.leave(edit self, thread: ThreadId) { @leave_by(@hook(:return_to_user, thread)) }
+
+fn Host.fault(edit self, thread: ThreadId) {
+  signal = fault_signals[@rng.below(fault_signals.size)]
+  @leave_by(Call { ..@hook(:take_fault, thread), signal })
+}
+
+fn Host.leave_by(edit self, hook: Call) {
+  thread = hook.caller
+  :returned(way) = @world.make(hook) else panic("the hook was refused")
   match way {
     :proceed => @places[thread] = :user_mode
     :handle(_) => @leave(thread)
@@ -105,13 +117,14 @@ fn Host.hook(edit self, kind: Kind, caller: ThreadId) -> Call {
   Call { ..@world.random_call(kind), caller }
 }
 
-// The hooks aren't system calls, so here one stands for a sleep, and the other for a call that
+// The hooks aren't system calls, so here one stands for a sleep, and the others for a call that
 // the kernel has no part in.
 fn Host.carry_out(edit self, call: Call) {
   Call { kind, caller, .. } = call
   if kind is :enter_syscall {
     @places[caller] = :sleeping
-  } else if kind is not :return_to_user and @world.make(call) is :event(none) | :child(none) {
+  } else if kind is not (:return_to_user | :take_fault)
+      and @world.make(call) is :event(none) | :child(none) {
     @places[caller] = :waiting(call)
   } else if kind is :exit_thread | :exit_process {
     @places.swap_remove(caller)

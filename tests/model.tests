@@ -7,7 +7,8 @@ import debugstops {
   ThreadId, UserReturn,
 }
 import ./world {
-  Answer, Call, World, fatal_signals, ignored_signals, max_processes, max_threads, stop_signals,
+  Answer, Call, World, fatal_signals, fault_signals, ignored_signals, max_processes, max_threads,
+  stop_signals,
 }
 
 type Place = user | entry | way_out
@@ -136,6 +137,7 @@ fn Model.answer_caller(edit self, call: Call, hint: Answer) -> Answer fails Refu
     :clone | :fork => return @birth(call, hint)
     :enter_syscall => return :entered(@enter(caller))
     :return_to_user => return :returned(@leave(caller))
+    :take_fault => return :returned(@fault(caller, signal))
     :wait_child => return :child(@wait(own, call, hint))
     :next_event => return :event(@collect(call))
     :exit_thread | :exit_process => {
@@ -188,8 +190,12 @@ fn Model.answer_debugger(edit self, call: Call) -> Answer fails Refusal {
       @tasks[thread].is_skipping = true
     }
     :substitute_signal => {
-      some(:signal(shown)) = task.held else fail Refusal.wrong_stop
-      is_stale = task.canceled.has(shown) and are_alike(shown, call.signal)
+      is_stale = match task.held {
+        some(:signal(shown)) => task.canceled.has(shown) and are_alike(shown, call.signal)
+        some(:fault(_) | :breakpoint) => false
+        else => fail Refusal.wrong_stop
+      }
+
       @tasks[thread].passed = if call.flag and not is_stale { call.signal } else { none }
     }
     else => @tasks[thread].held = none
@@ -294,6 +300,23 @@ fn Model.leave(edit self, id: ThreadId) -> UserReturn fails Refusal {
   } else {
     @tasks[id].place = :user
     return :proceed
+  }
+
+  :stopped
+}
+
+fn Model.fault(edit self, id: ThreadId, signal: Signal) -> UserReturn fails Refusal {
+  task = copy @tasks[id]
+  if not fault_signals.has(signal) { fail Refusal.not_a_fault }
+  if task.place is not :user { fail Refusal.wrong_hook }
+  @tasks[id] = Task { ..task, place: :way_out, passed: signal }
+  if task.debugger is none or @jobs[task.process].status is not none { return @leave(id) }
+
+  if signal is :trap {
+    @tasks[id].passed = none
+    @hold(id, :breakpoint)
+  } else {
+    @hold(id, :fault(signal))
   }
 
   :stopped

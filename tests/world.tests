@@ -19,10 +19,11 @@ pub table Kind      | weight: Size {
   wait_child        | 8
   enter_syscall     | 16
   return_to_user    | 40
+  take_fault        | 3
   compute           | 2
   signal_thread     | 2
   signal_process    | 2
-  catch_signal      | 2
+  catch_signal      | 3
   attach            | 4
   attach_process    | 2
   detach            | 2
@@ -73,6 +74,7 @@ const kinds: List<Kind> = Kind.all.flat_map(kind => List.filled(kind.weight, kin
 // What POSIX says of each signal. The tests go by these lists, and not by the package's own table.
 pub const stop_signals: List<Signal> = [:stop, :tstp, :ttin, :ttou]
 pub const ignored_signals: List<Signal> = [:chld, :urg, :winch]
+pub const fault_signals: List<Signal> = [:ill, :trap, :bus, :fpe, :segv]
 
 pub const fatal_signals: List<Signal> = Signal.all.filter(
   signal => signal is not :cont and not stop_signals.has(signal) and not ignored_signals.has(signal)
@@ -112,7 +114,11 @@ pub fn World.choose_call(edit self, caller: ThreadId? = none) -> Call {
       var call = @random_call(kind)
       call.caller = caller else call.caller
       var trial = copy @kernel
-      :refused(refusal) = perform(edit trial, call) else return call
+      answer = perform(edit trial, call)
+
+      // Most faults are fatal, and taking them all would leave few threads alive.
+      if kind is :take_fault and answer is :returned(:exited) and @rng.below(20) > 0 { continue }
+      :refused(refusal) = answer else return call
       is_rare = refusal is :exiting | :has_events | :has_exited | :uncatchable | :wrong_stop
       if @rng.below(if is_rare { 4 } else { 200 }) == 0 { return call }
     }
@@ -129,7 +135,8 @@ pub fn World.random_call(edit self, kind: Kind) -> Call {
     follows_forks: @rng.below(2) > 0,
   }
 
-  signal = @random_signal()
+  is_fault = kind is :take_fault | :catch_signal and @rng.below(3) == 0
+  signal = if is_fault { fault_signals[@rng.below(fault_signals.size)] } else { @random_signal() }
   number = u8(@rng.below(256))
   Call { kind, caller, thread, process, signal, options, number, flag: @rng.below(2) > 0 }
 }
@@ -168,6 +175,7 @@ fn dispatch(edit kernel: Kernel<Int>, call: Call) -> Answer {
     :wait_child => return :child(kernel.wait_child(caller, if flag { process } else { none }))
     :enter_syscall => return :entered(kernel.enter_syscall(caller))
     :return_to_user => return :returned(kernel.return_to_user(caller))
+    :take_fault => return :returned(kernel.take_fault(caller, signal))
     :compute => if edit kernel.registers(caller) is some(register) { register = number }
     :signal_thread => kernel.signal_thread(thread, signal)
     :signal_process => kernel.signal_process(process, signal)
@@ -202,7 +210,10 @@ test "random runs reach every refusal, stop, report and signal" {
 
   expect sent == Set.of(Signal.all)
 
-  stops = ["syscall_entry", "syscall_exit", "signal(", "born(", "interrupted", "group_stop("]
+  stops = [
+    "syscall_entry", "syscall_exit", "signal(", "born(", "interrupted", "group_stop(", "breakpoint",
+    "fault(",
+  ]
   for stop in stops {
     expect answers.any(answer => answer.contains("event: stopped({stop}"))
   }
