@@ -17,7 +17,7 @@ import ./tables/queues { Queues }
 
 part kernel/lifecycle, kernel/parents, kernel/hooks, kernel/faults, kernel/delivery
 part kernel/job_control, kernel/tracing, kernel/control
-part kernel/invariant, kernel/promises, kernel/steps
+part kernel/invariant, kernel/promises, kernel/terms
 
 pub type Action = signals.Action
 
