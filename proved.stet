@@ -34,6 +34,7 @@ pub fn call_everything(
   kernel.skip_syscall(caller, thread)
   kernel.substitute_signal(caller, thread, signal)
   kernel.resume(caller, thread)
+  kernel.step(caller, thread)
   _ = kernel.detach(caller, thread)
   kernel.detach_all(caller)
 

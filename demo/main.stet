@@ -83,7 +83,7 @@ fn Machine.run_app(edit self, thread: ThreadId) {
 fn Machine.reach_user_mode(edit self, thread: ThreadId) -> Bool {
   loop {
     match @kernel.return_to_user(thread) {
-      :proceed => return true
+      :proceed | :step => return true
       :handle(signal) => Console.print("app {thread}: handling {signal}")
       :stopped | :exited => return false
     }

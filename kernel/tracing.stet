@@ -19,6 +19,7 @@ pub type Stop =
   | group_stop(Signal)  // Its whole process is stopping, and that lasts until it's sent `cont`.
   | breakpoint          // It takes no signal when it's resumed, unless one is substituted.
   | fault(Signal)       // Its own instruction raised this, which it takes as at a `signal` stop.
+  | stepped             // It has run the one instruction that `step` allowed, or entered a handler.
 
 pub type Event = stopped(Stop) | exited(Status)
 pub data Report { thread: ThreadId, event: Event }

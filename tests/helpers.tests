@@ -1,4 +1,4 @@
-import debugstops { ChildChange, Event, Kernel, Options, Report, Stop, ThreadId }
+import debugstops { ChildChange, Event, Kernel, Options, Report, Signal, Stop, ThreadId }
 
 // Returns a kernel whose threads each have one register, then a shell, and then the shell's child.
 pub fn shell_and_app() -> (Kernel<Int>, ThreadId, ThreadId) {
@@ -29,8 +29,9 @@ pub fn traced_app(options: Options = Options {}) -> (Kernel<Int>, ThreadId, Thre
 }
 
 // The debugger has every option off, and has collected the stop.
-pub fn stopped_at_breakpoint() -> (Kernel<Int>, ThreadId, ThreadId, ThreadId) {
+pub fn stopped_at_breakpoint(caught: [Signal] = []) -> (Kernel<Int>, ThreadId, ThreadId, ThreadId) {
   var (kernel, shell, app, debugger) = traced_app(Options { follows_threads: false })
+  for signal in caught { kernel.catch_signal(app, signal) }
   expect kernel.take_fault(app, :trap) == :stopped and woken(edit kernel) == [debugger]
   expect event(edit kernel, debugger) == :stopped(:breakpoint)
   (kernel, shell, app, debugger)

@@ -6,7 +6,8 @@ import random { Rng }
 import ./helpers { event, traced_app, woken }
 import ./world { Call, Kind, World, fault_signals, perform }
 
-// Where the host has left a thread. Only one in user mode runs without being woken.
+// Where the host has left a thread. Only one in user mode runs without being woken, and it
+// calls a hook after each instruction.
 type Place =
   | user_mode
   | stopped_entering
@@ -106,7 +107,7 @@ fn Host.leave_by(edit self, hook: Call) {
   thread = hook.caller
   :returned(way) = @world.make(hook) else panic("the hook was refused")
   match way {
-    :proceed => @places[thread] = :user_mode
+    :proceed | :step => @places[thread] = :user_mode
     :handle(_) => @leave(thread)
     :stopped => @places[thread] = :stopped_leaving
     :exited => @places.swap_remove(thread)

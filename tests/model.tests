@@ -28,6 +28,7 @@ type Task {
   held: Stop? = none,
   wants_interrupt: Bool = false,
   saw_entry: Bool = false,
+  instructions_left: Int? = none,  // There's no limit unless it has been stepped.
 }
 
 type Job {
@@ -198,7 +199,11 @@ fn Model.answer_debugger(edit self, call: Call) -> Answer fails Refusal {
 
       @tasks[thread].passed = if call.flag and not is_stale { call.signal } else { none }
     }
-    else => @tasks[thread].held = none
+    :step => {
+      @tasks[thread].instructions_left = if task.held is some(:syscall_entry) { 0 } else { 1 }
+      @tasks[thread].held = none
+    }
+    else => @tasks[thread] = Task { ..task, held: none, instructions_left: none }
   }
 
   :done
@@ -273,7 +278,11 @@ fn Model.leave(edit self, id: ThreadId) -> UserReturn fails Refusal {
   }
 
   if @tasks[id].passed.take() is some(signal) {
-    if job.caught.has(signal) { return :handle(signal) }
+    if job.caught.has(signal) {
+      @tasks[id].instructions_left = task.instructions_left.map(left => left - 1)
+      return :handle(signal)
+    }
+
     if stop_signals.has(signal) {
       @jobs[task.process].stop_signal = job.stop_signal else signal
     } else if fatal_signals.has(signal) {
@@ -286,6 +295,8 @@ fn Model.leave(edit self, id: ThreadId) -> UserReturn fails Refusal {
   @tasks[id].saw_entry = false
   if task.saw_entry and task.options.stops_at_syscalls {
     @hold(id, :syscall_exit)
+  } else if task.instructions_left == 0 {
+    @hold(id, :stepped)
   } else if job.stop_signal is some(signal) {
     @tasks[id].is_job_stopped = true
     if task.debugger is not none { @hold(id, :group_stop(signal)) }
@@ -299,7 +310,8 @@ fn Model.leave(edit self, id: ThreadId) -> UserReturn fails Refusal {
     @hold(id, :signal(signal))
   } else {
     @tasks[id].place = :user
-    return :proceed
+    @tasks[id].instructions_left = task.instructions_left.map(left => left - 1)
+    return if task.instructions_left is none { :proceed } else { :step }
   }
 
   :stopped
@@ -397,6 +409,7 @@ fn Model.untrace(edit self, id: ThreadId) {
     held: none,
     wants_interrupt: false,
     saw_entry: false,
+    instructions_left: none,
   }
 
   @mail.retain(report => report.thread != id)

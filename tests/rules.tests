@@ -75,7 +75,7 @@ fn Watcher.watch(edit self, before: Kernel<Int>, call: Call, answer: Answer) {
       @note_stop(thread)
     }
     :set_options => @threads[thread].options = call.options
-    :resume => @threads[thread].is_held = false
+    :resume | :step => @threads[thread].is_held = false
     :write_registers => {
       // Rule 1: only the debugger that a thread is stopped for changes its registers.
       expect @threads[thread].debugger == caller

@@ -36,6 +36,7 @@ pub table Kind      | weight: Size {
   skip_syscall      | 12
   substitute_signal | 20
   resume            | 50
+  step              | 25
 }
 
 // Each kind of call takes the arguments that it needs from here. `flag` says whether to pass its
@@ -192,6 +193,7 @@ fn dispatch(edit kernel: Kernel<Int>, call: Call) -> Answer {
     :skip_syscall => kernel.skip_syscall(caller, thread)
     :substitute_signal => kernel.substitute_signal(caller, thread, if flag { signal } else { none })
     :resume => kernel.resume(caller, thread)
+    :step => kernel.step(caller, thread)
   }
 
   :done
@@ -212,7 +214,7 @@ test "random runs reach every refusal, stop, report and signal" {
 
   stops = [
     "syscall_entry", "syscall_exit", "signal(", "born(", "interrupted", "group_stop(", "breakpoint",
-    "fault(",
+    "fault(", "stepped",
   ]
   for stop in stops {
     expect answers.any(answer => answer.contains("event: stopped({stop}"))
@@ -220,7 +222,8 @@ test "random runs reach every refusal, stop, report and signal" {
 
   for refusal in Refusal.all { expect answers.has("{Answer.refused(refusal)}") }
   for words in [
-    "entered(skip", "handle(", "event: exited", "change: stopped", "change: continued",
+    "entered(skip", "handle(", "returned(step", "event: exited", "change: stopped",
+    "change: continued",
   ] {
     expect answers.any(answer => answer.contains(words))
   }
