@@ -13,12 +13,15 @@ type Seen {
   owes_report: Bool = false,  // It has stopped, and its debugger hasn't heard.
   is_held: Bool = false,      // It has stopped for its debugger, which hasn't let it go.
   signal: Signal? = none,     // The last one that its debugger was told of.
+  is_at_entry: Bool = false,  // It has stopped at a system call that it hasn't yet made.
+  run_in_step: Int? = none,   // How many instructions it has run, if it's being stepped.
 }
 
 type Watcher {
   threads: Map<ThreadId, Seen> = Map<ThreadId, Seen>(),
   sent_stop: Set<ProcessId> = Set<ProcessId>(),  // These were sent a stop, and no `cont` since.
   believed_stopped: Set<ProcessId> = Set<ProcessId>(),
+  chosen: Set<(ProcessId, Signal)> = Set<(ProcessId, Signal)>(),  // What each may be given.
   waits: List<Call> = [],  // These found nothing, and their callers haven't been woken since.
 }
 
@@ -35,6 +38,8 @@ test "no run of calls breaks a rule" (seed: u64) {
 
 fn Watcher.watch(edit self, before: Kernel<Int>, call: Call, answer: Answer) {
   Call { kind, caller, thread, process, .. } = call
+  @watch_instructions(caller, answer)
+  @watch_signals(call, answer)
   match answer {
     :born(newborn, owner) => @watch_birth(call, newborn, owner)
     :entered(:stopped) | :returned(:stopped) => if @threads[caller].debugger is not none {
@@ -75,7 +80,10 @@ fn Watcher.watch(edit self, before: Kernel<Int>, call: Call, answer: Answer) {
       @note_stop(thread)
     }
     :set_options => @threads[thread].options = call.options
-    :resume | :step => @threads[thread].is_held = false
+    :resume | :step => {
+      @threads[thread].is_held = false
+      if kind is :step { @threads[thread].run_in_step = 0 }
+    }
     :write_registers => {
       // Rule 1: only the debugger that a thread is stopped for changes its registers.
       expect @threads[thread].debugger == caller
@@ -88,6 +96,45 @@ fn Watcher.watch(edit self, before: Kernel<Int>, call: Call, answer: Answer) {
       expect not @threads.any(
         (_, seen) => seen.debugger == caller and (seen.owes_report or not seen.is_alive)
       )
+    }
+    else => {}
+  }
+}
+
+// Rule 11: a stepped thread is never set running freely, or given a second instruction.
+fn Watcher.watch_instructions(edit self, thread: ThreadId, answer: Answer) {
+  if answer is not (:entered(_) | :returned(_)) { return }
+  edit seen = @threads[thread]
+  is_instruction = answer is :returned(:step | :handle(_))
+    or (seen.is_at_entry and answer is :entered(:proceed | :skip))
+  seen.is_at_entry = answer is :entered(:stopped)
+  if edit seen.run_in_step is some(count) {
+    if is_instruction { count += 1 }
+    expect count <= 1 and answer is not :returned(:proceed)
+  } else {
+    expect answer is not :returned(:step)
+  }
+}
+
+// Rule 12: a program gets only signals that were sent or substituted, and its own faults.
+fn Watcher.watch_signals(edit self, call: Call, answer: Answer) {
+  Call { kind, caller, thread, process, signal, .. } = call
+  match kind {
+    :signal_process => @chosen.add((process, signal))
+    :signal_thread => @chosen.add((@threads[thread].process, signal))
+    :substitute_signal if call.flag => @chosen.add((@threads[thread].process, signal))
+    :take_fault if signal is not :trap or @threads[caller].debugger is none =>
+      @chosen.add((@threads[caller].process, signal))
+    else => {}
+  }
+
+  match answer {
+    :returned(:handle(given)) => expect @chosen.has((@threads[caller].process, given))
+    :event(some(report)) => if report.event is :stopped(:signal(given)) | :exited(:killed(given)) {
+      expect @chosen.has((@threads[report.thread].process, given))
+    }
+    :child(some(report)) => if report.change is :exited(:killed(given)) {
+      expect @chosen.has((report.process, given))
     }
     else => {}
   }
@@ -135,6 +182,7 @@ fn Watcher.note_stop(edit self, thread: ThreadId) {
   expect not seen.owes_report
   seen.owes_report = true
   seen.is_held = true
+  seen.run_in_step = none
 }
 
 fn Watcher.note_attach(edit self, before: Kernel<Int>, call: Call, thread: ThreadId) {
