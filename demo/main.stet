@@ -1,29 +1,40 @@
 // A toy machine with three programs on it. A shell runs an app, and a debugger traces the app's
 // system calls, refuses to let it delete a file, and softens a signal that would have killed it.
+// It also sets a breakpoint, and steps the instruction that was there.
 
 import debugstops { Kernel, Options, Refusal, Report, Signal, ThreadId }
 
 data Registers { pc: Size = 0, result: Int = 0 }
 
-// The app is nothing but system calls. `clone` says where the new thread starts.
+type Instruction = add(Int) | breakpoint | call(Syscall)
+
+// `clone` says where the new thread starts.
 type Syscall = sigaction(Signal) | clone(Size) | unlink(Text) | raise(Signal) | exit(u8)
 
-const app_code: List<Syscall> = [
-  :sigaction(:usr1),
-  :clone(4),
-  :raise(:term),
-  :exit(0),
-  :unlink("thesis.txt"),
-  :raise(:tstp),
-  :exit(7),
+const app_code: List<Instruction> = [
+  :call(:sigaction(:usr1)),
+  :call(:clone(4)),
+  :call(:raise(:term)),
+  :call(:exit(0)),
+  :add(1),
+  :add(20),
+  :add(300),
+  :call(:unlink("thesis.txt")),
+  :call(:raise(:tstp)),
+  :call(:exit(7)),
 ]
 
+const breakpoint_pc = 5
 const permission_denied = -13
+
+// Why a thread has left user mode.
+type Trap = syscall | fault(Signal) | stepped
 
 type Machine {
   kernel: Kernel<Registers>,
   shell: ThreadId,
   debugger: ThreadId,
+  code: List<Instruction> = app_code,  // The app's memory, where the debugger puts its breakpoint.
   at_entry: Set<ThreadId> = Set<ThreadId>(),  // These stopped in `enter_syscall`.
 }
 
@@ -55,46 +66,75 @@ fn Machine.new() -> Machine {
 fn Machine.run_thread(edit self, thread: ThreadId) {
   if thread != @shell and thread != @debugger {
     @run_app(thread)
-  } else if @reach_user_mode(thread) {
+  } else if @kernel.return_to_user(thread) is :proceed {
     if thread == @shell { @run_shell() } else { @run_debugger() }
   }
 }
 
 // This is the loop that a host needs. It runs a thread until that stops or exits.
 fn Machine.run_app(edit self, thread: ThreadId) {
-  loop {
-    if not @at_entry.swap_remove(thread) and not @reach_user_mode(thread) { return }
+  if @at_entry.swap_remove(thread) and not @make_syscall(thread) { return }
 
-    // A real host would run the thread's own instructions here, up to its next system call.
-    match @kernel.enter_syscall(thread) {
-      :proceed => if not @carry_out(thread) { return }
-      :skip => {}
-      :exited => return
-      :stopped => {
-        @at_entry.add(thread)
-        return
+  var answer = @kernel.return_to_user(thread)
+  loop {
+    match answer {
+      :stopped | :exited => return
+      :handle(signal) => Console.print("app {thread}: handling {signal}")
+      :proceed | :step => match @execute(thread, is_step: answer is :step) {
+        :stepped => {}
+        :syscall => if not @make_syscall(thread) { return }
+        :fault(signal) => {
+          answer = @kernel.take_fault(thread, signal)
+          continue
+        }
       }
     }
 
-    if edit @kernel.registers(thread) is some(registers) { registers.pc += 1 }
+    answer = @kernel.return_to_user(thread)
   }
 }
 
-fn Machine.reach_user_mode(edit self, thread: ThreadId) -> Bool {
+// Runs a thread's own instructions until one needs the kernel, or just one of them for a step.
+fn Machine.execute(edit self, thread: ThreadId, is_step: Bool) -> Trap {
+  edit registers = @kernel.registers(thread) else panic("a thread in user mode is running")
   loop {
-    match @kernel.return_to_user(thread) {
-      :proceed | :step => return true
-      :handle(signal) => Console.print("app {thread}: handling {signal}")
-      :stopped | :exited => return false
+    match @code[registers.pc] {
+      :add(amount) => registers.result += amount
+      :breakpoint => return :fault(:trap)
+      :call(_) => return :syscall
+    }
+
+    registers.pc += 1
+    if is_step { return :stepped }
+  }
+}
+
+// Returns whether the thread is still running afterward.
+fn Machine.make_syscall(edit self, thread: ThreadId) -> Bool {
+  match @kernel.enter_syscall(thread) {
+    :proceed => if not @carry_out(thread) { return false }
+    :skip => {}
+    :exited => return false
+    :stopped => {
+      @at_entry.add(thread)
+      return false
     }
   }
+
+  if edit @kernel.registers(thread) is some(registers) { registers.pc += 1 }
+  true
+}
+
+fn syscall_at(pc: Int) -> Syscall {
+  :call(syscall) = app_code[pc] else panic("only a call enters the kernel that way")
+  syscall
 }
 
 // Returns whether the thread is still there afterward.
 fn Machine.carry_out(edit self, thread: ThreadId) -> Bool {
   pc = @kernel.registers(thread)?.pc else panic("a thread that's told to proceed is running")
   var result = 0
-  match app_code[pc] {
+  match syscall_at(pc) {
     :sigaction(signal) => @kernel.catch_signal(thread, signal)
     :clone(start) => result = Int(@kernel.clone(thread, Registers { pc: start }))
     :unlink(name) => Console.print("app {thread}: deleted {name}")
@@ -126,7 +166,7 @@ fn Machine.inspect(edit self, report: Report) {
   // A stop is reported even if its process has since begun to end, but the thread isn't held.
   registers = @kernel.read_registers(@debugger, thread) catch :not_stopped { return }
   match stop {
-    :syscall_entry => if app_code[registers.pc] is :unlink(_) {
+    :syscall_entry => if syscall_at(registers.pc) is :unlink(_) {
       @kernel.skip_syscall(@debugger, thread)
       @kernel.write_registers(@debugger, thread, Registers {
         ..registers,
@@ -134,15 +174,27 @@ fn Machine.inspect(edit self, report: Report) {
       })
     }
     :syscall_exit =>
-      Console.print("debugger: {thread} {app_code[registers.pc - 1]} = {registers.result}")
+      Console.print("debugger: {thread} {syscall_at(registers.pc - 1)} = {registers.result}")
     :signal(:term) => {
       Console.print("debugger: {thread} gets usr1 in place of term")
       @kernel.substitute_signal(@debugger, thread, :usr1)
     }
+    :born(_) => {
+      Console.print("debugger: {thread} {stop}")
+      @code[breakpoint_pc] = :breakpoint
+    }
+    :breakpoint | :stepped =>
+      Console.print("debugger: {thread} {stop}, pc = {registers.pc}, result = {registers.result}")
     else => Console.print("debugger: {thread} {stop}")
   }
 
-  @kernel.resume(@debugger, thread)
+  if stop is :breakpoint {
+    // The thread still points at the breakpoint, so it steps the instruction that's put back.
+    @code[registers.pc] = app_code[registers.pc]
+    @kernel.step(@debugger, thread)
+  } else {
+    @kernel.resume(@debugger, thread)
+  }
 }
 
 fn Machine.run_shell(edit self) {

@@ -8,13 +8,15 @@ test "the file survives, and the shell hears of the exit after the debugger" {
     debugger: 6 sigaction(usr1) = 0
     debugger: 7 born(6)
     debugger: 6 clone(4) = 7
-    debugger: 7 unlink("thesis.txt") = -13
+    debugger: 7 breakpoint, pc = 5, result = 1
+    debugger: 7 stepped, pc = 6, result = 21
     debugger: 6 raise(term) = 0
     debugger: 6 gets usr1 in place of term
     app 6: handling usr1
+    debugger: 7 unlink("thesis.txt") = -13
+    debugger: 6 exited(code(0))
     debugger: 7 raise(tstp) = 0
     debugger: 7 signal(tstp)
-    debugger: 6 exited(code(0))
     debugger: 7 group_stop(tstp)
     shell: the app stopped(tstp)
     shell: the app continued
