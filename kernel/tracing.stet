@@ -317,6 +317,7 @@ fn State.follow_birth(edit self, creator: u32, slot: u32) {
   }
 
   claim @is_sound_after(old self) and @changes_only(old self, slot)
+  claim @changes_only_traces(old self)
 
   tracer = @threads[creator].debugger() else return
   options = @threads[creator].options() else panic("a traced thread has options")
@@ -376,12 +377,14 @@ fn State.untrace_all(edit self, tracer: u32) {
 
 fn State.hold(edit self, slot: u32, stop: Stop) {
   proved require @is_sound() and slot < @threads.size and @threads[slot].can_be_held()
+  proved require stop is not :syscall_entry or @threads[slot].is_entering()
   claim @is_sound_after(old self)
     and @changes_only(old self, slot)
     and identical(@processes, old @processes)
   claim @keeps_trace(old self, slot)
     and @threads[slot].is_held()
     and @threads[slot].unreported_stop() == stop
+    and @threads[slot].differs_only_in_trace((old @threads)[slot])
 
   @threads[slot].hold(stop)
   @woken.remove(slot)
