@@ -298,6 +298,7 @@ fn State.trace(edit self, tracer: u32, slot: u32, options: Options) {
   claim @is_sound_after(old self) and @changes_only(old self, slot)
   claim @changes_only_traces(old self)
   claim @threads[slot].debugger() == tracer and @threads[slot].options() == options
+  claim @keeps_trace(old self, slot) and @threads[slot].step() is none
 
   @threads[slot].attach(tracer, options)
   @tracees.push(tracer, slot)
