@@ -85,6 +85,17 @@ fn run(count: Count, rounds: Int) {
     }
   })
 
+  measure("breakpoint and step", count, () => {
+    for thread in threads { check(kernel.take_fault(thread, :trap) is :stopped) }
+    while kernel.next_event(debugger) is some(report) { kernel.step(debugger, report.thread) }
+    for thread in threads {
+      check(kernel.return_to_user(thread) is :step and kernel.return_to_user(thread) is :stopped)
+    }
+
+    resume_all(edit kernel, debugger)
+    for thread in threads { check(kernel.return_to_user(thread) is :proceed) }
+  })
+
   measure("kill and collect", count, () => {
     kernel.signal_process(process, :kill)
     for thread in threads { check(kernel.return_to_user(thread) is :exited) }

@@ -13,4 +13,7 @@ cd host
 stet add "$package" scope/debugstops
 sed 's|^import debugstops|import scope/debugstops|' "$package/demo/main.stet" > src/main.stet
 stet prove
-stet run src/main.stet | grep -Fx 'shell: the app exited(code(7))'
+stet build src/main.stet -o tmp/main
+tmp/main > tmp/output
+grep -Fx 'debugger: 7 stepped, pc = 6, result = 21' tmp/output
+grep -Fx 'shell: the app exited(code(7))' tmp/output
