@@ -1,4 +1,4 @@
-// A host that follows README.md's five steps to the letter, and whose system calls wait. It comes
+// A host that follows README.md's seven steps to the letter, and whose system calls wait. It comes
 // back to a stopped or waiting thread only when that's woken, so a missing wakeup is a hang.
 
 import debugstops { Kernel, Options, ThreadId }

@@ -11,6 +11,7 @@ fn start_step(edit kernel: Kernel<Int>, debugger: ThreadId, thread: ThreadId) {
 test "a debugger steps one instruction from a breakpoint" {
   var (kernel, _, app, debugger) = stopped_at_breakpoint()
   kernel.step(debugger, app)
+  expect kernel.enter_syscall(app) fails :wrong_hook
   expect woken(edit kernel) == [app] and kernel.return_to_user(app) == :step
   expect_stop(edit kernel, debugger, app, :stepped)
   expect kernel.substitute_signal(debugger, app, :trap) fails :wrong_stop
