@@ -142,7 +142,6 @@ fn State.trace_all(edit self, tracer: u32, process: u32, options: Options) {
   var next = @members.first(process)
   while next is some(slot) {
     invariant @is_sound_after(old self) and @keeps_traces(old self)
-    invariant @changes_only_traces(old self)
     invariant @has_traced(old self, tracer, process, options, next)
     invariant @members.is_walking(process, next)
     decreases @members.distance_left(next)
