@@ -17,6 +17,8 @@ None.
 11. A stepped thread runs at most one instruction before it stops or exits, unless its debugger has gone.
 12. A step, or a breakpoint that stopped a thread, never gives the program a signal that the debugger didn't choose, even if the debugger then leaves or dies.
 13. A program that imports the package proves and builds.
+14. An untraced parent that catches `chld`, and whose handler calls `wait_child` until there's nothing to collect, misses no child's exit.
+15. An untraced parent that doesn't catch `chld` is never woken or interrupted by it.
 
 ## Other rules
 - A debugger is one thread, and not its whole process. It can't trace its own process, and a thread has at most one debugger. Who may trace or signal whom is for the host to decide.
@@ -33,7 +35,8 @@ None.
 - A thread whose exit hasn't been collected can still be sent a signal. It never takes it, but what happens on sending still does, so `kill` ends its process and `cont` continues it.
 - A skipped call, a substituted signal and written registers all stand after the debugger detaches or dies. A signal that it hadn't decided on is delivered. Its threads are never killed with it.
 - A process ends with the first status that it's given, or else with its last thread's code. Each of its threads dies in its next hook, and can't clone or fork meanwhile.
-- Signals aren't counted or masked, and a thread takes its own before its process's. No `chld` is sent, since `wait_child` wakes the parent.
+- Signals aren't counted or masked, and a thread takes its own before its process's.
+- `chld` is sent once the change that causes it is over. So when a debugger's death lets a parent hear of an exit, that thread already counts as dead, and its tracees as untraced, in deciding whether to drop the `chld`.
 - A signal is ignored if it's `chld`, `urg`, `winch` or `cont`, and the process doesn't catch it as it's sent. It's then dropped, if it's sent to a thread that has no debugger, or to a process none of whose live threads has one. Otherwise it's kept, so that a debugger can see it.
 - A dropped signal is never pending, wakes nobody and interrupts nothing. But a dropped `cont` still discards stop signals and continues its process, waking the threads that had stopped and telling the parent.
 - A signal that was kept stays pending, even if the handler or the debugger goes, or a later copy is dropped. One that was kept for a process interrupts its untraced threads too, and one of them may take it unseen.
