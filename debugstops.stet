@@ -105,6 +105,7 @@ type Process {
   parent: u32? = none,
   live_threads: u32 = 0,
   stopped_threads: u32 = 0,
+  traced_threads: u32 = 0,      // Only live ones count.
   stop_signal: Signal? = none,  // This is set as soon as the process starts to stop.
   status: Status? = none,       // And this as soon as it starts to end.
   notice: ChildChange? = none,

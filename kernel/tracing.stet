@@ -95,7 +95,7 @@ spec fn State.can_attach_process(self, debugger: ThreadId, id: ProcessId) -> Boo
 }
 
 // Only a process's live threads count.
-fn State.has_debugger(self, process: u32, besides: u32? = none) -> Bool {
+fn State.has_debugger(self, process: u32, besides: u32) -> Bool {
   proved require process < @processes.size
   claim result == any slot, thread in @threads {
     @members.owner_of(slot) == process
@@ -300,6 +300,7 @@ fn State.trace(edit self, tracer: u32, slot: u32, options: Options) {
   claim @keeps_trace(old self, slot) and @threads[slot].step() is none
 
   @threads[slot].attach(tracer, options)
+  @processes[@threads[slot].process].traced_threads += 1
   @tracees.push(tracer, slot)
   @gates.close(slot)
   if @threads[slot].is_job_stopped { @hold_for_group_stop(slot) }
@@ -346,7 +347,7 @@ fn State.untrace(edit self, slot: u32) {
   }
 
   claim if @threads[slot].status is none {
-    identical(@thread_ids, old @thread_ids) and identical(@processes, old @processes)
+    identical(@thread_ids, old @thread_ids) and @keeps_processes(old self)
   }
 
   was_held = @threads[slot].is_held()
@@ -354,7 +355,9 @@ fn State.untrace(edit self, slot: u32) {
   @tracees.remove(slot)
   @events.remove(slot)
   if was_held { @wake(slot) }
-  if @threads[slot].status is not none {
+  if @threads[slot].status is none {
+    @processes[@threads[slot].process].traced_threads -= 1
+  } else {
     @release_thread(slot)
     @report_if_gone(@threads[slot].process)
   }

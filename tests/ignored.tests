@@ -94,3 +94,22 @@ test "a signal that was kept for a handler stays pending, though a later copy is
   kernel.catch_signal(app, signal)
   expect kernel.return_to_user(app) == :handle(signal) and kernel.return_to_user(app) == :proceed
 }
+
+test "an ignored signal is kept for a process until its last traced thread is detached or exits" {
+  var (kernel, _, app, debugger) = traced_app(Options { follows_threads: false })
+  (process, worker, bystander) =
+    (kernel.process_of(app), kernel.clone(app, 0), kernel.clone(app, 0))
+  kernel.attach(debugger, worker)
+
+  gone = each(0..=2)
+  for thread in [app, worker].first_items(gone) {
+    if each(true, false) {
+      _ = kernel.detach(debugger, thread)
+    } else {
+      kernel.exit_thread(thread, 0)
+    }
+  }
+
+  kernel.signal_process(process, :winch)
+  expect kernel.is_interrupted(bystander) == (gone < 2)
+}
