@@ -91,13 +91,14 @@ type State {
   threads: List<Thread>,
   process_ids: Ids,
   processes: List<Process>,
-  members: Queues,   // Each process's threads.
-  children: Queues,  // Each process's children.
-  notices: Queues,   // Each process's children that have a change to report, oldest first.
-  waiters: Queues,   // Each process's threads that are waiting for such a change.
-  tracees: Queues,   // Each debugger's threads.
-  events: Queues,    // Each debugger's threads that have an event to report, oldest first.
-  woken: Queues,     // One queue, of the threads that the host should run.
+  members: Queues,    // Each process's threads.
+  children: Queues,   // Each process's children.
+  notices: Queues,    // Each process's children that have a change to report, oldest first.
+  waiters: Queues,    // Each process's threads that are waiting for such a change.
+  tracees: Queues,    // Each debugger's threads.
+  events: Queues,     // Each debugger's threads that have an event to report, oldest first.
+  woken: Queues,      // One queue, of the threads that the host should run.
+  owed_chld: Queues,  // One queue, of the parents that this call has still to send `chld`.
 }
   claim @tables_fit()
 
@@ -136,6 +137,7 @@ fn State.new(max_threads: Capacity, max_processes: Capacity) -> State {
     tracees: Queues.new(max_threads, max_threads),
     events: Queues.new(max_threads, max_threads),
     woken: Queues.new(1, max_threads),
+    owed_chld: Queues.new(1, max_processes),
   }
 }
 

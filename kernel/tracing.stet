@@ -240,6 +240,7 @@ pub fn Kernel.next_event(edit self, debugger: ThreadId, thread: ThreadId? = none
   report = Report { thread: @state.thread_id(slot), event }
   if event is :exited(_) {
     @state.untrace(slot)
+    @state.send_chld()
   } else if @state.threads[slot].status is none {
     @state.events.remove(slot)
   }

@@ -39,7 +39,8 @@ type Job {
   is_stopped: Bool = false,
   status: Status? = none,
   notice: ChildChange? = none,
-  notice_age: Int = 0,  // In calls.
+  notice_age: Int = 0,        // In calls.
+  has_changed: Bool = false,  // It has ended, stopped or continued in this call.
 }
 
 type Model {
@@ -79,7 +80,7 @@ fn Job.ignores(self, signal: Signal) -> Bool {
 }
 
 fn Job.post(edit self, change: ChildChange) {
-  if @notice != change { @notice_age = 0 }
+  if @notice != change { (@notice_age, @has_changed) = (0, true) }
   @notice = change
 }
 
@@ -115,9 +116,7 @@ fn Model.answer(edit self, call: Call, hint: Answer) -> Answer fails Refusal {
     }
     :signal_process => {
       if not @jobs.has(process) { fail Refusal.no_such_process }
-      @send(process, signal)
-      is_traced = @live_tasks_of(process).any(id => @tasks[id].debugger is not none)
-      if is_traced or not @jobs[process].ignores(signal) { @jobs[process].pending.add(signal) }
+      @signal_job(process, signal)
     }
     else => {
       if not (@tasks.get(caller) else fail Refusal.no_such_thread).is_running() {
@@ -340,6 +339,12 @@ fn take_lowest(edit signals: Set<Signal>) -> Signal? {
   lowest
 }
 
+fn Model.signal_job(edit self, process: ProcessId, signal: Signal) {
+  @send(process, signal)
+  is_traced = @live_tasks_of(process).any(id => @tasks[id].debugger is not none)
+  if is_traced or not @jobs[process].ignores(signal) { @jobs[process].pending.add(signal) }
+}
+
 fn Model.send(edit self, process: ProcessId, signal: Signal) {
   if signal is :kill { @doom(process, :killed(:kill)) }
   var canceled = List<Signal>()
@@ -451,7 +456,13 @@ fn Model.settle(edit self) {
   }
 
   @tasks.retain((_, task) => task.status is none or task.debugger is not none)
-  for process in @jobs.keys() { @settle_job(process) }
+  for process in @jobs.keys() {
+    @settle_job(process)
+    if replace(edit @jobs[process].has_changed, false) and @jobs[process].parent is some(parent) {
+      @signal_job(parent, :chld)
+    }
+  }
+
   @jobs.retain((_, job) => job.parent is not none or job.notice is not some(:exited(_)))
 }
 

@@ -116,12 +116,14 @@ fn Watcher.watch_instructions(edit self, thread: ThreadId, answer: Answer) {
   }
 }
 
-// Rule 12: a program gets only signals that were sent or substituted, and its own faults.
+// Rule 12: a program gets only signals that were sent or substituted, its own faults, and `chld`
+// if it has had a child.
 fn Watcher.watch_signals(edit self, call: Call, answer: Answer) {
   Call { kind, caller, thread, process, signal, .. } = call
   match kind {
     :signal_process => @chosen.add((process, signal))
     :signal_thread => @chosen.add((@threads[thread].process, signal))
+    :fork => @chosen.add((@threads[caller].process, :chld))
     :substitute_signal if call.flag => @chosen.add((@threads[thread].process, signal))
     :take_fault if signal is not :trap or @threads[caller].debugger is none =>
       @chosen.add((@threads[caller].process, signal))
