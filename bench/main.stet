@@ -3,7 +3,7 @@
 import debugstops { Kernel, Options, ThreadId }
 
 type Registers = [Int; 4]
-type Count = Int where 1 <= it < 1 << 31
+type Count = Int where 1 <= it <= (1 << 31) - 2
 
 const blank: Registers = [0; 4]
 const syscalls = 50_000_000
@@ -28,7 +28,7 @@ fn thread_count() -> Count? {
 }
 
 fn run(count: Count, rounds: Int) {
-  var kernel = Kernel<Registers>.new(blank, max_threads: count + 1, max_processes: 2)
+  var kernel = Kernel<Registers>.new(blank, max_threads: count + 2, max_processes: 3)
   debugger = kernel.spawn(blank)
   var threads: List<ThreadId> = [kernel.fork(debugger, blank)]
   process = kernel.process_of(threads[0])
@@ -45,6 +45,19 @@ fn run(count: Count, rounds: Int) {
   measure("ignored signal", count, () => {
     kernel.signal_process(process, :winch)
     check(kernel.next_woken() is none)
+  })
+
+  // The parent's other threads should add nothing to this.
+  measure("child, chld ignored", count, () => {
+    for _ in threads { run_child(edit kernel, threads[0]) }
+    check(kernel.next_woken() is none)
+  })
+
+  kernel.catch_signal(threads[0], :chld)
+  measure("child, chld caught", count, () => {
+    run_child(edit kernel, threads[0])
+    check(kernel.return_to_user(threads[0]) is :handle(:chld))
+    while kernel.next_woken() is some(thread) { check(kernel.return_to_user(thread) is :proceed) }
   })
 
   kernel.attach_process(debugger, process)
@@ -111,6 +124,11 @@ fn untraced_round(edit kernel: Kernel<Registers>, threads: [ThreadId]) {
   for thread in threads {
     check(kernel.enter_syscall(thread) is :proceed and kernel.return_to_user(thread) is :proceed)
   }
+}
+
+fn run_child(edit kernel: Kernel<Registers>, parent: ThreadId) {
+  kernel.exit_process(kernel.fork(parent, blank), 0)
+  check(kernel.wait_child(parent)?.change is some(:exited(_)))
 }
 
 fn resume_all(edit kernel: Kernel<Registers>, debugger: ThreadId) {
