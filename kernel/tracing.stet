@@ -235,12 +235,16 @@ pub fn Kernel.next_event(edit self, debugger: ThreadId, thread: ThreadId? = none
       }
   }
 
+  claim if succeeds and result?.event is not some(:exited(_)) { @state.gives_no_signal(old @state) }
+
   slot = try @state.find_eventful(@state.find_caller(debugger), thread)
   event = @state.threads[slot].report() else panic("a thread is queued only with an event")
   report = Report { thread: @state.thread_id(slot), event }
   if event is :exited(_) {
     @state.untrace(slot)
+    spec owing = @state
     @state.send_chld()
+    proof sending_tells_parents(old @state, owing, @state)
   } else if @state.threads[slot].status is none {
     @state.events.remove(slot)
   }
@@ -341,14 +345,17 @@ fn State.untrace(edit self, slot: u32) {
     if other == slot { thread.is_detached(before) } else { thread == before }
   }
 
-  claim @keeps_statuses(old self)
+  claim @sends_nothing(old self)
+  claim @owes_only_for_reports(old self)
 
   claim every other in 0..@threads.size {
     other == slot or @thread_ids.entry(other) == (old @thread_ids).entry(other)
   }
 
   claim if @threads[slot].status is none {
-    identical(@thread_ids, old @thread_ids) and @keeps_processes(old self)
+    identical(@thread_ids, old @thread_ids)
+      and @keeps_processes(old self)
+      and identical(@owed_chld, old @owed_chld)
   }
 
   was_held = @threads[slot].is_held()
@@ -368,6 +375,7 @@ fn State.untrace_all(edit self, tracer: u32) {
   proved require @is_sound() and tracer < @threads.size
   claim @is_sound_after(old self) and @has_let_go(old self, tracer)
   claim @forgets_only_exits(old self, tracer)
+  claim @owes_only_for_reports(old self)
   claim every thread in @threads { thread.debugger() != tracer }
   claim terminates
 
