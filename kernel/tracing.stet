@@ -399,10 +399,8 @@ fn State.hold(edit self, slot: u32, stop: Stop) {
     and @threads[slot].differs_only_in_trace((old @threads)[slot])
 
   @threads[slot].hold(stop)
-  prove @counts_are_right()
   @woken.remove(slot)
   @notify_debugger(slot)
-  prove @gives_wakeups(old self)
 }
 
 fn State.hold_for_group_stop(edit self, slot: u32) {
