@@ -49,3 +49,37 @@ In a scratch copy, `stet prove` passed with each of these slips, so README.md no
 - A `wait_child` that finds nothing drops its process's pending signals, `chld` included.
 - A child's exit wakes a parent that ignores `chld`.
 - `exit_process` loops forever for one exit code, despite `claim terminates` in proved.stet.
+
+## 2027-01-08, a second review, at 768f799, with stet 20270105-b000e3838
+I found two more kinds of importer that fail `stet prove`, and no bug in the kernel's answers. I don't know whether they share a cause with bugs 1 and 2, or whether the toolchain is at fault, so try them after any fix.
+
+### Bugs
+**3. A host that says `must not panic` fails `stet prove`.** Put that line at the top of bug 1's program, and run `stet prove`.
+
+- Right answer: it passes, by NOTES.md's rule 13, and since README.md says that no call panics.
+- What happened: it exits with 3, and says "`new` may panic" and "`spawn` may panic" of the host's own lines, for guards such as tables/queues.stet:47 and debugstops.stet:260. `--fresh` and `--thorough` say the same, and running `stet prove deps` first doesn't help.
+- The program builds and runs. It proves without that line, or with `must only panic explicitly`.
+
+**4. The demo fails `stet prove` if its host trusts the published package.** In a copy of this project, run `stet publish SITE 1.0`. In an empty tool, run `stet add SITE/*.tar scope/debugstops`, and put `trusted` at the end of the package's line in package.stet. Copy the demo in as slow/importer.sh does, and run `stet prove`.
+
+- Right answer: it passes, by rule 13. `stet publish` had said "Programs that trust debugstops will assume its claims."
+- What happened: it exits with 3 and "the claim at deps/scope.debugstops/kernel/hooks.stet:109 isn't proved", having got stuck at the `wait_child` on main.stet:202. `--fresh --thorough` and `stet release` say the same.
+- The demo builds and runs. It proves if the tar isn't trusted, or if the package is trusted but was added from its folder.
+
+**More on bug 1.** It also happens with the published tar, trusted or not, and to a library that's released with `--lib python`. The package's own `stet release` and `stet publish` both pass, so neither would catch it.
+
+### For the owner to decide
+I saw each of these.
+- **The demo's shell hears nothing if it's made to catch `chld`,** as the ticket's shell does. Add `kernel.catch_signal(shell, :chld)` at the end of `Machine.new`. The app stays stopped, no `shell:` line is printed, and the demo exits with 0. It follows README.md's step 2 only for the app, though it's offered as "a whole host to start from". Likewise, a second `clone` in the app ends the whole host, when only that call was refused.
+- **Threads that each wait for their own child take quadratic time,** even with `chld` ignored, since each exit wakes them all. With 10,000 such threads, the exits made 50 million wakeups and took 1.8 s. With 50,000 they took 48 s. README.md's costs leave this out.
+- **A debugger that traces its own shell hangs both if it's sent `tstp`.** The shell stops at `signal(chld)`, even if it ignores that, for a debugger that's now stopped. So it can't hear of the stop or send `cont`. Two debuggers that trace each other hang too if each takes a `winch`, and `cont` and `term` don't free them, though `kill` does.
+- **A debugger that takes over from another misses what was under way.** One leaves at `signal(term)`, and the next attaches and interrupts before the thread runs. The thread is killed with no stop, though README.md says that a traced thread stops at each signal. Likewise, a system call at whose entry the first debugger died is carried out unseen by the second.
+- **Threads and processes use the same numbers,** for unrelated things. In a kernel of six threads, 12 was both a shell's second thread and its grandchild's process. A host that passed that process's number from a register to `signal_thread` killed the shell, and wasn't refused.
+- **A debugger can bring back a `stop` that it chose itself.** At `signal(int)`, substitute `stop`, and send `cont`, which discards it. Substitute it again, and the process stops. That seems fair, but NOTES.md says "A debugger can't bring a discarded signal back by substituting it".
+- **Two ways of ending a job can go unanswered.** A thread that's sent `term` may still enter `exit_thread`, and its process then lives on. And while a debugger is stopped, a parent doesn't hear that its traced child was killed.
+
+### What else I tried
+- A host of my own, written from README.md's seven steps, ran a program with a known answer 500,000 times. The program clones, forks, waits, faults and handles signals. Two debuggers attached, stepped, interrupted, changed options, left and died at random, among stops and continues, for 15 million reported stops. Every run finished with the right sums, handler counts and exit, no step ran two instructions, and no held thread's registers moved.
+- Registers that are an empty record, a variant, an optional or floats with a NaN, all in one program, which proves. With registers of 16 bytes and of 64 KB, the hooks, `registers` and a stop took the same time.
+- Ids made from odd numbers: 0, negative ones, the padding of a five-slot kernel, a live id plus 2^32, and the largest Int. Each was refused. The compiler refuses a host that keeps `registers` across a hook.
+- README.md's example as an importer's test, the same calls from Python, JavaScript and WebAssembly through a small library, slow/importer.sh, and the bench with 1, 2 and 2^20 + 1 threads. All work.
