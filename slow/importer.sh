@@ -1,19 +1,78 @@
 #!/bin/sh
-# An importer proves the package again, for its own registers and without proofs/found/. So a proof
-# that needs a long search would break its build, though `stet prove` passes here.
+# Proves, releases and runs hosts of the package, as its users would. A host proves parts of the
+# package again, for its own registers and calls and without proofs/found/. So it can fail though
+# `stet prove` and `stet release` pass here.
 set -eu
 
 package=$PWD
 work=$(mktemp -d)
+failures=0
 trap 'rm -rf "$work"' EXIT
 
-cd "$work"
-stet new host tool empty
-cd host
-stet add "$package" scope/debugstops
-sed 's|^import debugstops|import scope/debugstops|' "$package/demo/main.stet" > src/main.stet
-stet prove
-stet build src/main.stet -o tmp/main
-tmp/main > tmp/output
-grep -Fx 'debugger: 7 stepped, pc = 6, result = 21' tmp/output
-grep -Fx 'shell: the app exited(code(7))' tmp/output
+# Starts an empty host, and adds the package from the given place.
+new_host() {
+  cd "$work"
+  rm -rf host
+  stet new host tool empty > /dev/null
+  cd host
+  stet add "$1" scope/debugstops
+}
+
+# check NAME LAST_LINE PROGRAM: the program proves, is released, and ends by printing that pattern.
+check() {
+  printf '%s\n' "$3" > src/main.stet
+  : > output
+  if (stet prove && stet release && out/main > output && tail -n 1 output | grep -Ex "$2") \
+      > log 2>&1; then
+    echo "ok: $1"
+  else
+    echo "FAILED: $1"
+    tail -n 8 log | sed 's/^/  /'
+    failures=$((failures + 1))
+  fi
+}
+
+small_host() {
+  cat <<END
+import scope/debugstops { Kernel }
+
+fn main() {
+  var kernel = Kernel<Int>.new(0, 8, 8)
+  $1
+}
+END
+}
+
+# The example is written as a test would be, so this prints each thing that it expects.
+readme_host() {
+  echo 'import scope/debugstops { Kernel, Options }'
+  echo 'fn main() {'
+  sed -n 's/^    expect \(.*\)/  Console.print("{\1}")/p; s/^    /  /p' "$package/README.md"
+  echo '}'
+}
+
+check_examples() {
+  spawner=$(small_host 'Console.print("{kernel.spawn(0)}")')
+  check "a spawn" '[1-9][0-9]*' "$spawner"
+  check "a spawn that must not panic" '[1-9][0-9]*' "must not panic
+$spawner"
+
+  check "a return to user mode" proceed \
+    "$(small_host 'Console.print("{kernel.return_to_user(kernel.spawn(0))}")')"
+  check "a thread's whole life" proceed "$(small_host 'thread = kernel.spawn(0)
+  Console.print("{kernel.return_to_user(thread)}")
+  if edit kernel.registers(thread) is some(register) { register = 1 }
+  kernel.exit_thread(thread, 0)')"
+
+  check "README.md's example" true "$(readme_host)"
+  check "the demo" 'shell: the app exited\(code\(7\)\)' \
+    "$(sed 's|^import debugstops|import scope/debugstops|' "$package/demo/main.stet")"
+  grep -Fx 'debugger: 7 stepped, pc = 6, result = 21' output || failures=$((failures + 1))
+}
+
+echo "== The package's folder"
+new_host "$package"
+check_examples
+
+echo "$failures failed"
+[ "$failures" = 0 ]
