@@ -1,10 +1,12 @@
 #!/bin/sh
 # Proves, releases and runs hosts of the package, as its users would. A host proves parts of the
 # package again, for its own registers and calls and without proofs/found/. So it can fail though
-# `stet prove` and `stet release` pass here.
+# `stet prove` and `stet release` pass here. Its argument, if any, is a seed for drawing hosts.
 set -eu
 
+seed=${1:-1}
 package=$PWD
+calls=$package/slow/calls.txt
 work=$(mktemp -d)
 failures=0
 trap 'rm -rf "$work"' EXIT
@@ -70,9 +72,60 @@ $spawner"
   grep -Fx 'debugger: 7 stepped, pc = 6, result = 21' output || failures=$((failures + 1))
 }
 
+# calling_host REGISTERS BLANK CALLS. It doesn't matter whether the calls are refused.
+calling_host() {
+  cat <<END
+import scope/debugstops { Kernel, ProcessId, ThreadId }
+
+pub data Frame { pc: Size = 0, is_zero: Bool = false }
+
+pub const blank: $1 = $2
+pub const caller = ThreadId(1)
+pub const thread = ThreadId(2)
+pub const process = ProcessId(3)
+
+fn make_calls() fails debugstops.Refusal {
+  var kernel = Kernel<$1>.new(blank, 8, 8)
+$(echo "$3" | sed 's/^/  /')
+}
+
+fn main() {
+  make_calls() catch _ {}
+  Console.print("done")
+}
+END
+}
+
+check_calls() {
+  name="$(echo "$3" | sed 's/.*kernel\.\([a-z_]*\).*/\1/' | tr '\n' ' ')on $1"
+  check "$name" done "$(calling_host "$@")"
+  check "$name, which must not panic" done "must not panic
+$(calling_host "$@")"
+}
+
+# What a host has to prove depends on its calls. So this makes them all, then each alone, and then
+# some that are drawn at random.
+check_choices_of_calls() {
+  check_calls Int 0 "$(cat "$calls")"
+  while read -r call; do check_calls Int 0 "$call" < /dev/null; done < "$calls"
+  for count in 2 3 4 6 9 14 20; do
+    drawn=$(awk "BEGIN { srand($seed * 100 + $count) } { print rand(), \$0 }" "$calls" \
+      | sort -n | head -n "$count" | cut -d ' ' -f 2-)
+    check_calls Frame 'Frame {}' "$drawn"
+  done
+}
+
+for name in $(sed -n 's/^pub .*fn Kernel\.\([a-z_]*\).*/\1/p' debugstops.stet kernel/*.stet); do
+  [ "$name" = new ] || grep -qF "kernel.$name(" "$calls" || {
+    echo "Add $name to slow/calls.txt."
+    exit 1
+  }
+done
+
 echo "== The package's folder"
 new_host "$package"
 check_examples
+check_choices_of_calls
 
 echo "$failures failed"
 [ "$failures" = 0 ]
