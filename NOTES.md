@@ -16,7 +16,7 @@ None.
 10. An ignored signal never interrupts a process that nobody traced when it was sent.
 11. A stepped thread runs at most one instruction before it stops or exits, unless its debugger has gone.
 12. A step, or a breakpoint that stopped a thread, never gives the program a signal that the debugger didn't choose, even if the debugger then leaves or dies.
-13. A program that imports the package proves and builds.
+13. A correct host that imports the package proves, builds and is released, whichever of its calls it makes.
 14. An untraced parent that catches `chld`, and whose handler calls `wait_child` until there's nothing to collect, misses no child's exit.
 15. An untraced parent that doesn't catch `chld` is never woken or interrupted by it.
 

@@ -42,7 +42,7 @@ pub fn Kernel.attach(edit self, debugger: ThreadId, id: ThreadId, options: Optio
   slot = @state.find_thread(id)
   if @state.threads[slot].process == @state.threads[tracer].process { fail Refusal.own_process }
   if @state.threads[slot].status is not none { fail Refusal.has_exited }
-  if @state.threads[slot].debugger() is not none { fail Refusal.already_traced }
+  if @state.threads[slot].tracer() is not none { fail Refusal.already_traced }
   @state.trace(tracer, slot, options)
 }
 
@@ -117,7 +117,7 @@ fn State.has_debugger(self, process: u32, besides: u32) -> Bool {
     decreases @members.distance_left(next)
 
     if @threads[slot].status is none
-        and @threads[slot].debugger() is some(other)
+        and @threads[slot].tracer() is some(other)
         and other != besides {
       return true
     }
@@ -146,7 +146,7 @@ fn State.trace_all(edit self, tracer: u32, process: u32, options: Options) {
     invariant @members.is_walking(process, next)
     decreases @members.distance_left(next)
 
-    if @threads[slot].debugger() is none { @trace(tracer, slot, options) }
+    if @threads[slot].tracer() is none { @trace(tracer, slot, options) }
     next = @members.after(slot)
   }
 }
@@ -167,7 +167,7 @@ pub fn Kernel.detach(edit self, debugger: ThreadId, id: ThreadId) -> Stop? fails
   claim @state.changes_only_traces(old @state)
 
   slot = @state.find_live_tracee(debugger, id)
-  stop = @state.threads[slot].unreported_stop()
+  stop = @state.threads[slot].stop_to_report()
   @state.untrace(slot)
   stop
 }
@@ -275,7 +275,7 @@ fn State.find_eventful(self, tracer: u32, thread: ThreadId?) -> u32? {
 
 fn State.find_tracee(self, tracer: u32, id: ThreadId) -> u32 {
   slot = @find_thread(id)
-  if @threads[slot].debugger() != tracer { fail Refusal.not_traced }
+  if @threads[slot].tracer() != tracer { fail Refusal.not_traced }
   slot
 }
 
@@ -314,8 +314,7 @@ fn State.trace(edit self, tracer: u32, slot: u32, options: Options) {
 // The newborn stops, and its creator goes on. So a birth is one event, which names them both.
 fn State.follow_birth(edit self, creator: u32, slot: u32) {
   proved require @is_sound() and creator < @threads.size and slot < @threads.size
-  proved require @threads[creator].is_running()
-    and @threads[slot] == Thread.new(@threads[slot].process)
+  proved require @threads[creator].is_running() and @threads[slot].is_new()
   proved require every tracer in 0..@threads.size {
     if @threads[creator].debugger() == u32.of(tracer) {
       @threads[tracer].process != @threads[slot].process
@@ -325,7 +324,7 @@ fn State.follow_birth(edit self, creator: u32, slot: u32) {
   claim @is_sound_after(old self) and @changes_only(old self, slot)
   claim @changes_only_traces(old self)
 
-  tracer = @threads[creator].debugger() else return
+  tracer = @threads[creator].tracer() else return
   options = @threads[creator].options() else panic("a traced thread has options")
   is_fork = @threads[slot].process != @threads[creator].process
   is_followed = if is_fork { options.follows_forks } else { options.follows_threads }
@@ -358,7 +357,7 @@ fn State.untrace(edit self, slot: u32) {
       and identical(@owed_chld, old @owed_chld)
   }
 
-  was_held = @threads[slot].is_held()
+  was_held = @threads[slot].is_on_hold()
   @threads[slot].detach()
   @tracees.remove(slot)
   @events.remove(slot)
@@ -418,7 +417,7 @@ fn State.notify_debugger(edit self, slot: u32) {
     and @threads[slot].debugger() is some(tracer)
     and tracer < @threads.size
 
-  tracer = @threads[slot].debugger() else panic("only a traced thread has events")
+  tracer = @threads[slot].tracer() else panic("only a traced thread has events")
   @events.push(tracer, slot)
   @wake(tracer)
 }

@@ -67,8 +67,6 @@ pub fn Ids.release(edit self, slot: u32) {
   @free.push(0, slot)
 }
 
-pub fn Ids.is_used(self, slot: Int) -> Bool { 0 <= slot < @entries.size and @entries[slot] > 0 }
-
 pub fn Ids.id_at(self, slot: u32) -> Id {
   proved require @is_used(slot)
   claim @find(result) == slot
@@ -87,6 +85,10 @@ pub fn Ids.find(self, id: Id) -> u32? {
 }
 
 pub spec fn Ids.entry(self, slot: Int) -> Int { @entries.get(slot) else 0 }
+
+pub spec fn Ids.is_used(self, slot: Int) -> Bool {
+  0 <= slot < @entries.size and @entries[slot] > 0
+}
 
 spec fn Ids.differs_only_at(self, before: Ids, slot: Int) -> Bool {
   @capacity() == before.capacity()

@@ -139,7 +139,7 @@ pub fn Queues.pop(edit self, owner: u32) -> u32? {
   item
 }
 
-pub fn Queues.owner_count(self) -> Int { @links.size - @item_count }
+pub spec fn Queues.owner_count(self) -> Int { @links.size - @item_count }
 
 pub spec fn Queues.has_room(self, owners: Int, items: Int) -> Bool {
   @owner_count() == owners and @item_count == items
