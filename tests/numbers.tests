@@ -1,0 +1,39 @@
+// A host takes ids from registers, so a program can pass any number as either kind.
+
+import debugstops { Kernel, ProcessId, ThreadId }
+
+test "a process's number names no thread, and a thread's names no process" {
+  var kernel = Kernel<Int>.new(0, max_threads: 8, max_processes: 8)
+  shell = kernel.spawn(0)
+  helper = kernel.clone(shell, 0)
+  app = kernel.fork(shell, 0)
+
+  not_a_thread = ThreadId(Int(kernel.process_of(app)))
+  expect kernel.signal_thread(not_a_thread, :kill) fails :no_such_thread
+  expect kernel.process_of(not_a_thread) fails :no_such_thread
+  expect kernel.enter_syscall(not_a_thread) fails :no_such_thread
+  expect kernel.registers(not_a_thread) is none
+
+  for thread in [shell, helper, app] {
+    not_a_process = ProcessId(Int(thread))
+    expect kernel.signal_process(not_a_process, :kill) fails :no_such_process
+    expect kernel.threads_of(not_a_process) fails :no_such_process
+    expect kernel.wait_child(shell, not_a_process) fails :no_such_process
+  }
+
+  for thread in [shell, helper, app] { expect kernel.return_to_user(thread) == :proceed }
+  expect kernel.enter_syscall(not_a_thread) fails :no_such_thread
+}
+
+test "no number is used twice, even for the other kind" {
+  (max_threads, max_processes) = each((1, 1), (6, 3), (3, 6), (8, 8))
+  var kernel = Kernel<Int>.new(0, max_threads, max_processes), numbers = List<Int>()
+  for _ in 0..1000 {
+    thread = kernel.spawn(0)
+    numbers.extend([Int(thread), Int(kernel.process_of(thread))])
+    kernel.exit_thread(thread, 0)
+  }
+
+  expect numbers.all(number => number > 0) and Set.of(numbers).size == 2000
+  expect numbers[..10].all(number => number < 100)
+}
