@@ -19,6 +19,7 @@ None.
 13. A correct host that imports the package proves, builds and is released, whichever of its calls it makes.
 14. An untraced parent that catches `chld`, and whose handler calls `wait_child` until there's nothing to collect, misses no child's exit.
 15. An untraced parent that doesn't catch `chld` is never woken or interrupted by it.
+16. In one kernel, a thread's number never names a process, and a process's never names a thread, even at different times.
 
 ## Other rules
 - A debugger is one thread, and not its whole process. It can't trace its own process, and a thread has at most one debugger. Who may trace or signal whom is for the host to decide.

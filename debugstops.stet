@@ -89,6 +89,7 @@ pub type Kernel<R: Plain> { state: State, frames: List<R> }
     exit_thread,
     exit_process,
   ] { @state.gives_no_signal(old @state) }
+  claim every pub method except [registers] { @state.has_same_limits(old @state) }
   claim every pub method except [registers] { @state.announces_reports(old @state) }
   claim every pub method except [registers, next_woken] { @state.gives_wakeups(old @state) }
   claim every pub method except [registers] {
@@ -215,6 +216,23 @@ fn State.live_threads_of(self, process: u32) -> List<ThreadId> {
   }
 
   found
+}
+
+// Rule 16. No call changes a kernel's limits, so these may be the same kernel at any two times.
+pub proof fn no_number_names_both(
+  first: Kernel<[Int; 4]>,
+  second: Kernel<[Int; 4]>,
+  thread: ThreadId,
+  process: ProcessId,
+) {
+  require first.state.has_same_limits(second.state) and Int(thread) == Int(process)
+  claim first.state.thread(thread) is none or second.state.process_ids.find(Int(process)) is none
+  claim first.process_of(thread) fails :no_such_thread
+    or second.threads_of(process) fails :no_such_process
+}
+
+spec fn State.has_same_limits(self, other: State) -> Bool {
+  @threads.size == other.threads.size and @processes.size == other.processes.size
 }
 
 spec fn State.thread(self, id: ThreadId) -> Thread? { @threads.get(try @thread_ids.find(Int(id))) }

@@ -1,6 +1,7 @@
 // A host takes ids from registers, so a program can pass any number as either kind.
 
 import debugstops { Kernel, ProcessId, ThreadId }
+import random
 
 test "a process's number names no thread, and a thread's names no process" {
   var kernel = Kernel<Int>.new(0, max_threads: 8, max_processes: 8)
@@ -36,4 +37,34 @@ test "no number is used twice, even for the other kind" {
 
   expect numbers.all(number => number > 0) and Set.of(numbers).size == 2000
   expect numbers[..10].all(number => number < 100)
+}
+
+type Limit = Int where 1 <= it <= 70
+
+test "whatever the limits and the order of births and exits, a number names one thing" (
+  max_threads: Limit,
+  max_processes: Limit,
+  seed: u64,
+) {
+  var kernel = Kernel<Int>.new(0, max_threads, max_processes), rng = random.new(seed)
+  var live = List<ThreadId>(), used = Set<Int>()
+  for _ in 0..600 {
+    if live.size == min(max_threads, max_processes) or (live.size > 0 and rng.below(3) == 0) {
+      kernel.exit_thread(live.swap_remove(rng.below(live.size)), 0)
+      continue
+    }
+
+    thread = kernel.spawn(0)
+    process = kernel.process_of(thread)
+    live.push(thread)
+    for number in [Int(thread), Int(process)] {
+      expect not used.has(number)
+      used.add(number)
+    }
+
+    // This opens the thread's gate, which mustn't let the other number through.
+    expect kernel.return_to_user(thread) == :proceed
+    expect kernel.enter_syscall(ThreadId(Int(process))) fails :no_such_thread
+    expect kernel.threads_of(ProcessId(Int(thread))) fails :no_such_process
+  }
 }
