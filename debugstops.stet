@@ -21,7 +21,8 @@ part kernel/invariant, kernel/promises, kernel/terms
 
 pub type Action = signals.Action
 
-// Ids are plain numbers, so that a host can pass them through registers. None is used twice.
+// Ids are plain numbers, so that a host can pass them through registers. None is used twice, even
+// once for a thread and once for a process.
 pub type ThreadId = distinct Int where it > 0
 pub type ProcessId = distinct Int where it > 0
 
@@ -140,12 +141,12 @@ pub fn Kernel.new(blank: R, max_threads: Capacity, max_processes: Capacity) -> K
 fn State.new(max_threads: Capacity, max_processes: Capacity) -> State {
   claim result.is_sound() and result.threads.size == max_threads
 
-  thread_ids = Ids.new(max_threads)
+  (thread_ids, process_ids) = Ids.pair(max_threads, max_processes)
   State {
     gates: Gates.new(thread_ids),
     thread_ids,
     threads: List.filled(max_threads, Thread.unused()),
-    process_ids: Ids.new(max_processes),
+    process_ids,
     processes: List.filled(max_processes, Process {}),
     members: Queues.new(max_processes, max_threads),
     children: Queues.new(max_processes, max_processes),
@@ -229,6 +230,12 @@ pub proof fn no_number_names_both(
   claim first.state.thread(thread) is none or second.state.process_ids.find(Int(process)) is none
   claim first.process_of(thread) fails :no_such_thread
     or second.threads_of(process) fails :no_such_process
+
+  ids.pairs_share_no_id(
+    (first.state.thread_ids, first.state.process_ids),
+    (second.state.thread_ids, second.state.process_ids),
+    Int(thread),
+  )
 }
 
 spec fn State.has_same_limits(self, other: State) -> Bool {
