@@ -18,12 +18,13 @@ None.
 12. A step, or a breakpoint that stopped a thread, never gives the program a signal that the debugger didn't choose, even if the debugger then leaves or dies.
 13. A correct host that imports the package proves, builds and is released, whichever of its calls it makes.
 14. An untraced parent that catches `chld`, and whose handler calls `wait_child` until there's nothing to collect, misses no child's exit.
-15. An untraced parent that doesn't catch `chld` is never woken or interrupted by it.
+15. A `chld` never wakes or interrupts a parent that didn't catch it, and none of whose threads was traced, when it was sent.
 16. In one kernel, a thread's number never names a process, and a process's never names a thread, even at different times.
 
 ## Other rules
 - A debugger is one thread, and not its whole process. It can't trace its own process, and a thread has at most one debugger. Who may trace or signal whom is for the host to decide.
 - Attaching doesn't stop a thread. One that's already stopped with its process reports that stop.
+- A debugger that takes over from another isn't shown a signal, or a call's entry, at which the thread had already stopped for the last one.
 - `attach_process` takes all of a process's live threads, or none if another debugger has one of them.
 - A birth is one event, from the newborn, which names its creator. The creator doesn't stop.
 - A debugger sees a system call's exit only if it saw the entry. A skipped call has an exit too.
@@ -42,8 +43,9 @@ None.
 - A dropped signal is never pending, wakes nobody and interrupts nothing. But a dropped `cont` still discards stop signals and continues its process, waking the threads that had stopped and telling the parent.
 - A signal that was kept stays pending, even if the handler or the debugger goes, or a later copy is dropped. One that was kept for a process interrupts its untraced threads too, and one of them may take it unseen.
 - Sending `cont` discards the stop signals that haven't taken effect, even one that a debugger is looking at, and sending a stop signal discards `cont`. A stopped process takes other signals only after it's continued, apart from `kill`.
-- A debugger can't bring a discarded signal back by substituting it, or one stop signal for another. Substituting isn't sending, so a substituted `cont` continues nothing.
+- If the signal that a thread stopped at is discarded, its debugger can't bring that back by substituting it, or one stop signal for another. A discarded signal that the debugger itself chose can be chosen again. Substituting isn't sending, so a substituted `cont` continues nothing.
 - "Exactly once" binds the debugger. A parent gets POSIX's rule: it hears of a process's stop at most once, and not at all if the process continues or is killed before it asks.
+- A child's report wakes each of the parent's running threads that has waited in `wait_child` since the last report, whichever child it asked about.
 - A parent hears of a continue only if the stop was complete. A process with no parent is forgotten as it ends.
 - `take_fault` is refused first as any call by that thread would be, then with `not_a_fault`, and then with `wrong_hook` if the thread is new or partway through a hook.
 - A fault, and likewise a finished step, comes before pending signals, an interrupt and joining the process's stop, but a thread whose process is ending just exits. A fault never merges with a pending copy of its signal, and a signal that was sent is always reported as `signal`.

@@ -102,6 +102,15 @@ test "a traced shell stops at a chld that it ignores" {
   expect kernel.return_to_user(shell) == :proceed
 }
 
+test "an ignored chld that was sent to a traced shell interrupts it once it's untraced" {
+  var (kernel, shell, app) = shell_and_app()
+  debugger = kernel.spawn(0)
+  kernel.attach(debugger, shell)
+  kernel.exit_thread(app, 0)
+  kernel.detach_all(debugger)
+  expect kernel.is_interrupted(shell)
+}
+
 test "a stop that's only a debugger's sends no chld" {
   var (kernel, shell, app, debugger) = traced_app()
   kernel.catch_signal(shell, :chld)

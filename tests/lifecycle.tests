@@ -27,6 +27,14 @@ test "a parent can wait for one child" {
   expect child_change(edit kernel, shell) == :exited(:code(1))
 }
 
+test "a child's report wakes a thread that waited for another child" {
+  var (kernel, shell, app) = shell_and_app()
+  other = kernel.fork(shell, 0)
+  expect kernel.wait_child(shell, kernel.process_of(app)) is none
+  kernel.exit_thread(other, 0)
+  expect woken(edit kernel) == [shell]
+}
+
 test "orphans are forgotten as they end" {
   var (kernel, shell, app) = shell_and_app()
   process = kernel.process_of(app)

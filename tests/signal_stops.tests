@@ -130,3 +130,24 @@ fn way_out(edit kernel: Kernel<Int>, thread: ThreadId) -> Set<UserReturn> {
     if answer is not :handle(_) { return answers }
   }
 }
+
+test "a debugger can choose its own signal again, once that has been discarded" {
+  var (kernel, _, app, debugger) = traced_app()
+  kernel.signal_thread(app, :int)
+  expect_stop(edit kernel, debugger, app, :signal(:int))
+  kernel.substitute_signal(debugger, app, :stop)
+  kernel.signal_thread(app, :cont)
+  kernel.substitute_signal(debugger, app, :stop)
+  kernel.resume(debugger, app)
+  expect_stop(edit kernel, debugger, app, :group_stop(:stop))
+}
+
+test "a debugger that takes over isn't shown the signal that the last one was" {
+  var (kernel, shell, app, debugger) = traced_app()
+  kernel.signal_thread(app, :term)
+  expect_stop(edit kernel, debugger, app, :signal(:term))
+  kernel.detach_all(debugger)
+  kernel.attach(shell, app)
+  expect kernel.return_to_user(app) == :exited
+  expect kernel.next_event(shell)?.event == :exited(:killed(:term))
+}

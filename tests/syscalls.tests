@@ -68,3 +68,11 @@ test "a thread that's killed at a call's entry doesn't make the call" {
   kernel.signal_thread(app, :kill)
   expect kernel.enter_syscall(app) == :exited
 }
+
+test "a debugger that takes over isn't shown the entry that the last one was" {
+  var (kernel, shell, app, debugger) = traced_app(at_syscalls)
+  expect kernel.enter_syscall(app) == :stopped
+  kernel.exit_thread(debugger, 0)
+  kernel.attach(shell, app, at_syscalls)
+  expect kernel.enter_syscall(app) == :proceed and kernel.next_event(shell) is none
+}
