@@ -127,5 +127,18 @@ new_host "$package"
 check_examples
 check_choices_of_calls
 
+# Publishing writes to the package's folder, so this publishes a copy.
+cp -R "$package" "$work/debugstops"
+(cd "$work/debugstops" && stet publish "$work/site" 1.0)
+
+echo "== The published tar"
+new_host "$work"/site/*.tar
+check_examples
+
+echo "== The published tar, trusted"
+new_host "$work"/site/*.tar
+sed -i '/^package scope\/debugstops/s/$/ trusted/' package.stet
+check_examples
+
 echo "$failures failed"
 [ "$failures" = 0 ]
