@@ -72,7 +72,7 @@ $spawner"
   grep -Fx 'debugger: 7 stepped, pc = 6, result = 21' output || failures=$((failures + 1))
 }
 
-# calling_host REGISTERS BLANK CALLS. It doesn't matter whether the calls are refused.
+# calling_host REGISTERS BLANK CALLS [CLAIM]. It doesn't matter whether the calls are refused.
 calling_host() {
   cat <<END
 import scope/debugstops { Kernel, ProcessId, ThreadId }
@@ -85,6 +85,7 @@ pub const thread = ThreadId(2)
 pub const process = ProcessId(3)
 
 fn make_calls() fails debugstops.Refusal {
+  ${4:-}
   var kernel = Kernel<$1>.new(blank, 8, 8)
 $(echo "$3" | sed 's/^/  /')
 }
@@ -101,6 +102,7 @@ check_calls() {
   check "$name" done "$(calling_host "$@")"
   check "$name, which must not panic" done "must not panic
 $(calling_host "$@")"
+  check "$name, with a claim of its own" done "$(calling_host "$@" 'claim never panics')"
 }
 
 # What a host has to prove depends on its calls. So this makes them all, then each alone, and then
@@ -139,6 +141,7 @@ echo "== The published tar, trusted"
 new_host "$work"/site/*.tar
 sed -i '/^package scope\/debugstops/s/$/ trusted/' package.stet
 check_examples
+check_choices_of_calls
 
 echo "$failures failed"
 [ "$failures" = 0 ]
