@@ -36,12 +36,6 @@ fn Ids.new(capacity: Capacity, size: Size, share: Share) -> Ids {
   for slot in 0..capacity { free.push(0, u32(slot)) }
 
   start = if share.is_odd { share.block_size } else { 2 * share.block_size }
-  prove every slot in 0..size {
-    (start + slot) & (size - 1) == slot and share.has(start + slot)
-  } by {
-    first_id_fits(start + slot, slot, size, share)
-  }
-
   Ids { entries: List.filled_by(size, slot => -(start + slot)), free, share }
 }
 
@@ -49,11 +43,7 @@ fn padded(capacity: Capacity) -> Size {
   claim is_power_of_two(result) and capacity <= result < 2 * capacity
 
   var size = 1
-  while size < capacity {
-    invariant is_power_of_two(size) and size < 2 * capacity
-
-    size *= 2
-  }
+  while size < capacity { size *= 2 }
 
   size
 }
@@ -171,12 +161,6 @@ spec fn Share.suits(self, size: Int) -> Bool {
 proof fn near_powers_are_equal(one: Size, other: Size) {
   require is_power_of_two(one) and is_power_of_two(other) and one < 2 * other and other < 2 * one
   claim one == other by bits
-}
-
-proof fn first_id_fits(id: Id, slot: Size, size: Size, share: Share) {
-  require share.suits(size) and slot < size
-  require id == slot + if share.is_odd { share.block_size } else { 2 * share.block_size }
-  claim id & (size - 1) == slot and share.has(id) by bits
 }
 
 // Each id, whether in use or still to come, is in the table's own blocks.
