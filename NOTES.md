@@ -23,6 +23,7 @@ None.
 
 ## Other rules
 - A debugger is one thread, and not its whole process. It can't trace its own process, and a thread has at most one debugger. Who may trace or signal whom is for the host to decide.
+- A kernel's first ids are small: its first thread's and process's are under four times its larger limit.
 - Attaching doesn't stop a thread. One that's already stopped with its process reports that stop.
 - A debugger that takes over from another isn't shown a signal, or a call's entry, at which the thread had already stopped for the last one.
 - `attach_process` takes all of a process's live threads, or none if another debugger has one of them.

@@ -1,4 +1,5 @@
 # Reviews
+Bugs 1 to 4 below have since been fixed, and threads and processes no longer share numbers.
 
 ## 2027-01-08, at 49d36f6, with stet 20270105-b000e3838
 I found two bugs, both in importing the package, and no wrong answer from the kernel.
