@@ -219,7 +219,7 @@ fn State.live_threads_of(self, process: u32) -> List<ThreadId> {
   found
 }
 
-// Rule 16. No call changes a kernel's limits, so these may be the same kernel at any two times.
+// Rule 14. No call changes a kernel's limits, so these may be the same kernel at any two times.
 pub proof fn no_number_names_both(
   first: Kernel<[Int; 4]>,
   second: Kernel<[Int; 4]>,

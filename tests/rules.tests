@@ -101,7 +101,7 @@ fn Watcher.watch(edit self, before: Kernel<Int>, call: Call, answer: Answer) {
   }
 }
 
-// Rule 11: a stepped thread is never set running freely, or given a second instruction.
+// Rule 10: a stepped thread is never set running freely, or given a second instruction.
 fn Watcher.watch_instructions(edit self, thread: ThreadId, answer: Answer) {
   if answer is not (:entered(_) | :returned(_)) { return }
   edit seen = @threads[thread]
@@ -116,7 +116,7 @@ fn Watcher.watch_instructions(edit self, thread: ThreadId, answer: Answer) {
   }
 }
 
-// Rule 12: a program gets only signals that were sent or substituted, its own faults, and `chld`
+// Rule 11: a program gets only signals that were sent or substituted, its own faults, and `chld`
 // if it has had a child.
 fn Watcher.watch_signals(edit self, call: Call, answer: Answer) {
   Call { kind, caller, thread, process, signal, .. } = call
