@@ -1,5 +1,5 @@
 import debugstops { Options, Report }
-import ./helpers { event, shell_and_app, traced_app, woken }
+import ./helpers { app_with_worker, event, shell_and_app, traced_app, woken }
 
 test "a new thread runs nothing until its debugger has seen it" {
   var (kernel, _, app, debugger) = traced_app(Options { stops_at_syscalls: true })
@@ -79,4 +79,12 @@ test "a debugger that's leaving finds the newborns that it hadn't heard of, and 
 
   expect kernel.next_event(debugger) fails :no_tracees
   for newborn in newborns { expect kernel.return_to_user(newborn) == :proceed }
+}
+
+test "attaching to a process leaves a thread that's already traced its options" {
+  var (kernel, shell, app, worker, debugger) = app_with_worker()
+  kernel.attach(debugger, app, Options { stops_at_syscalls: true })
+  kernel.attach_process(debugger, kernel.process_of(app))
+  expect kernel.enter_syscall(worker) == :proceed and kernel.enter_syscall(app) == :stopped
+  expect kernel.attach(shell, worker) fails :already_traced
 }

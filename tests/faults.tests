@@ -1,6 +1,7 @@
 import debugstops { Options, Signal }
 import ./helpers {
-  child_change, event, expect_stop, shell_and_app, stopped_at_breakpoint, traced_app,
+  app_with_worker, child_change, event, expect_stop, shell_and_app, stopped_at_breakpoint,
+  traced_app,
 }
 import ./world { fault_signals }
 
@@ -115,4 +116,20 @@ test "a fault is refused for its thread, then its signal and then its hook, even
 
   kernel.exit_thread(thread, 0)
   expect kernel.take_fault(thread, :term) fails :no_such_thread
+}
+
+test "a system call's exit follows a fault inside it" {
+  var (kernel, _, app, _, debugger) = app_with_worker()
+  kernel.attach(debugger, app, Options { stops_at_syscalls: true })
+  expect kernel.enter_syscall(app) == :stopped
+  expect event(edit kernel, debugger) == :stopped(:syscall_entry)
+  kernel.resume(debugger, app)
+  expect kernel.enter_syscall(app) == :proceed and kernel.take_fault(app, :segv) == :stopped
+
+  expect event(edit kernel, debugger) == :stopped(:fault(:segv))
+  kernel.substitute_signal(debugger, app, none)
+  kernel.resume(debugger, app)
+  expect_stop(edit kernel, debugger, app, :syscall_exit)
+  kernel.resume(debugger, app)
+  expect kernel.return_to_user(app) == :proceed
 }

@@ -28,6 +28,16 @@ pub fn traced_app(options: Options = Options {}) -> (Kernel<Int>, ThreadId, Thre
   (kernel, shell, app, debugger)
 }
 
+// Returns a kernel, a shell, its child, that child's second thread, and a debugger that hasn't yet
+// attached. All four threads are in user mode.
+pub fn app_with_worker() -> (Kernel<Int>, ThreadId, ThreadId, ThreadId, ThreadId) {
+  var (kernel, shell, app) = shell_and_app()
+  debugger = kernel.spawn(0)
+  worker = kernel.clone(app, 0)
+  for thread in woken(edit kernel) { expect kernel.return_to_user(thread) == :proceed }
+  (kernel, shell, app, worker, debugger)
+}
+
 // The debugger has every option off, and has collected the stop.
 pub fn stopped_at_breakpoint(caught: [Signal] = []) -> (Kernel<Int>, ThreadId, ThreadId, ThreadId) {
   var (kernel, shell, app, debugger) = traced_app(Options { follows_threads: false })

@@ -39,6 +39,13 @@ test "no number is used twice, even for the other kind" {
   expect numbers[..10].all(number => number < 100)
 }
 
+test "the first ids are under four times the larger limit" {
+  (max_threads, max_processes, bound) = each((5, 3, 20), (3, 5, 20), (65, 64, 260))
+  var kernel = Kernel<Int>.new(0, max_threads, max_processes)
+  thread = kernel.spawn(0)
+  expect Int(thread) < bound and Int(kernel.process_of(thread)) < bound
+}
+
 type Limit = Int where 1 <= it <= 70
 
 test "whatever the limits and the order of births and exits, a number names one thing" (

@@ -1,5 +1,5 @@
 import debugstops { Kernel, Signal, ThreadId, UserReturn }
-import ./helpers { child_change, expect_stop, traced_app }
+import ./helpers { app_with_worker, child_change, expect_stop, traced_app }
 import ./world { stop_signals }
 
 test "a debugger passes a signal on, drops it or substitutes another" {
@@ -150,4 +150,19 @@ test "a debugger that takes over isn't shown the signal that the last one was" {
   kernel.attach(shell, app)
   expect kernel.return_to_user(app) == :exited
   expect kernel.next_event(shell)?.event == :exited(:killed(:term))
+}
+
+test "a substituted cont continues nothing" {
+  var (kernel, shell, app, worker, debugger) = app_with_worker()
+  kernel.attach(debugger, app)
+  kernel.signal_thread(app, :usr1)
+  expect_stop(edit kernel, debugger, app, :signal(:usr1))
+  kernel.signal_thread(worker, :tstp)
+  expect kernel.return_to_user(worker) == :stopped
+
+  kernel.substitute_signal(debugger, app, :cont)
+  kernel.resume(debugger, app)
+  expect_stop(edit kernel, debugger, app, :group_stop(:tstp))
+  expect kernel.return_to_user(worker) fails :not_running
+  expect child_change(edit kernel, shell) == :stopped(:tstp)
 }

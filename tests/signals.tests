@@ -1,5 +1,5 @@
 import debugstops { Kernel, Signal, ThreadId }
-import ./helpers { child_change, shell_and_app, woken }
+import ./helpers { app_with_worker, child_change, shell_and_app, woken }
 import ./world { fatal_signals, stop_signals }
 
 fn send(edit kernel: Kernel<Int>, thread: ThreadId, signal: Signal, to_process: Bool) {
@@ -94,4 +94,15 @@ test "a forked child keeps its parent's handlers, but not its pending signals" {
   expect kernel.return_to_user(child) == :proceed
   kernel.signal_thread(child, :term)
   expect kernel.return_to_user(child) == :handle(:term)
+}
+
+test "a thread takes its own signal before its process's" {
+  var (kernel, _, app, worker, _) = app_with_worker()
+  for signal in [Signal.hup, :term] { kernel.catch_signal(app, signal) }
+  kernel.signal_process(kernel.process_of(app), :hup)
+  kernel.signal_thread(app, :term)
+
+  expect kernel.return_to_user(app) == :handle(:term)
+  expect kernel.return_to_user(app) == :handle(:hup)
+  for thread in [app, worker] { expect kernel.return_to_user(thread) == :proceed }
 }

@@ -1,5 +1,5 @@
 import debugstops { Options }
-import ./helpers { child_change, event, expect_stop, traced_app, woken }
+import ./helpers { app_with_worker, child_change, event, expect_stop, traced_app, woken }
 
 test "a debugger stops a thread, hears of it once, edits its registers and resumes it" {
   var (kernel, shell, app, debugger) = traced_app()
@@ -139,4 +139,33 @@ test "a thread's exit follows its uncollected stop, even ahead of another thread
   kernel.signal_thread(app, :kill)
   expect kernel.return_to_user(app) == :exited
   for thread in [app, app, other] { expect kernel.next_event(debugger)?.thread == thread }
+}
+
+test "kill works through a thread whose exit hasn't been collected" {
+  var (kernel, shell, app, worker, debugger) = app_with_worker()
+  kernel.attach(debugger, app)
+  kernel.exit_thread(app, 4)
+  kernel.signal_thread(app, :kill)
+  expect kernel.return_to_user(worker) == :exited and kernel.wait_child(shell) is none
+
+  expect event(edit kernel, debugger) == :exited(:code(4))
+  expect child_change(edit kernel, shell) == :exited(:killed(:kill))
+}
+
+test "a debugger is one thread, and not its whole process" {
+  var (kernel, _, app, _, debugger) = app_with_worker()
+  sibling = kernel.clone(debugger, 0)
+  expect kernel.return_to_user(sibling) == :proceed
+  kernel.attach(debugger, app)
+  kernel.interrupt(debugger, app)
+  expect kernel.return_to_user(app) == :stopped
+  expect kernel.next_event(sibling) fails :no_tracees
+
+  expect event(edit kernel, debugger) == :stopped(:interrupted)
+  expect kernel.write_registers(sibling, app, 1) fails :not_traced
+  expect kernel.resume(sibling, app) fails :not_traced
+
+  kernel.exit_thread(debugger, 0)
+  for thread in [app, sibling] { expect kernel.return_to_user(thread) == :proceed }
+  expect kernel.registers(app) == 0
 }
