@@ -42,7 +42,7 @@ pub fn Kernel.attach(edit self, debugger: ThreadId, id: ThreadId, options: Optio
   slot = @state.find_thread(id)
   if @state.threads[slot].process == @state.threads[tracer].process { fail Refusal.own_process }
   if @state.threads[slot].status is not none { fail Refusal.has_exited }
-  if @state.threads[slot].tracer() is not none { fail Refusal.already_traced }
+  if @state.threads[slot].debugger_now() is not none { fail Refusal.already_traced }
   @state.trace(tracer, slot, options)
 }
 
@@ -117,7 +117,7 @@ fn State.has_debugger(self, process: u32, besides: u32) -> Bool {
     decreases @members.distance_left(next)
 
     if @threads[slot].status is none
-        and @threads[slot].tracer() is some(other)
+        and @threads[slot].debugger_now() is some(other)
         and other != besides {
       return true
     }
@@ -146,7 +146,7 @@ fn State.trace_all(edit self, tracer: u32, process: u32, options: Options) {
     invariant @members.is_walking(process, next)
     decreases @members.distance_left(next)
 
-    if @threads[slot].tracer() is none { @trace(tracer, slot, options) }
+    if @threads[slot].debugger_now() is none { @trace(tracer, slot, options) }
     next = @members.after(slot)
   }
 }
@@ -167,7 +167,7 @@ pub fn Kernel.detach(edit self, debugger: ThreadId, id: ThreadId) -> Stop? fails
   claim @state.changes_only_traces(old @state)
 
   slot = @state.find_live_tracee(debugger, id)
-  stop = @state.threads[slot].stop_to_report()
+  stop = @state.threads[slot].unreported_stop_now()
   @state.untrace(slot)
   stop
 }
@@ -275,7 +275,7 @@ fn State.find_eventful(self, tracer: u32, thread: ThreadId?) -> u32? {
 
 fn State.find_tracee(self, tracer: u32, id: ThreadId) -> u32 {
   slot = @find_thread(id)
-  if @threads[slot].tracer() != tracer { fail Refusal.not_traced }
+  if @threads[slot].debugger_now() != tracer { fail Refusal.not_traced }
   slot
 }
 
@@ -324,7 +324,7 @@ fn State.follow_birth(edit self, creator: u32, slot: u32) {
   claim @is_sound_after(old self) and @changes_only(old self, slot)
   claim @changes_only_traces(old self)
 
-  tracer = @threads[creator].tracer() else return
+  tracer = @threads[creator].debugger_now() else return
   options = @threads[creator].options() else panic("a traced thread has options")
   is_fork = @threads[slot].process != @threads[creator].process
   is_followed = if is_fork { options.follows_forks } else { options.follows_threads }
@@ -357,7 +357,7 @@ fn State.untrace(edit self, slot: u32) {
       and identical(@owed_chld, old @owed_chld)
   }
 
-  was_held = @threads[slot].is_on_hold()
+  was_held = @threads[slot].is_held_now()
   @threads[slot].detach()
   @tracees.remove(slot)
   @events.remove(slot)
@@ -417,7 +417,7 @@ fn State.notify_debugger(edit self, slot: u32) {
     and @threads[slot].debugger() is some(tracer)
     and tracer < @threads.size
 
-  tracer = @threads[slot].tracer() else panic("only a traced thread has events")
+  tracer = @threads[slot].debugger_now() else panic("only a traced thread has events")
   @events.push(tracer, slot)
   @wake(tracer)
 }

@@ -1,7 +1,6 @@
 #!/usr/bin/env python3
-# A `proved require` may call only spec functions, directly or not. The package's own proofs take
-# it that ordinary code returns there, but a host's don't, and then the host can't be released.
-# slow/importer.sh tries real hosts, which takes too long for the gate.
+# A `proved require` may call only spec functions, directly or not, or no host can be released.
+# kernel/thread.stet says why. slow/importer.sh tries real hosts, which takes too long for the gate.
 import re
 import sys
 from pathlib import Path
