@@ -91,7 +91,7 @@ pub type Kernel<R: Plain> { state: State, frames: List<R> }
     exit_process,
   ] { @state.gives_no_signal(old @state) }
   claim every pub method except [registers] { @state.has_same_limits(old @state) }
-  claim every pub method except [registers] { @state.announces_reports(old @state) }
+  claim every pub method except [registers] { @state.announces_notices(old @state) }
   claim every pub method except [registers, next_woken] { @state.gives_wakeups(old @state) }
   claim every pub method except [registers] {
     if fails { identical(self, old self) }
@@ -111,8 +111,8 @@ type State {
   processes: List<Process>,
   members: Queues,    // Each process's threads.
   children: Queues,   // Each process's children.
-  notices: Queues,    // Each process's children that have a change to report, oldest first.
-  waiters: Queues,    // Each process's threads that are waiting for such a change.
+  notices: Queues,    // Each process's children that have a notice for it, oldest first.
+  waiters: Queues,    // Each process's threads that are waiting for a notice.
   tracees: Queues,    // Each debugger's threads.
   events: Queues,     // Each debugger's threads that have an event to report, oldest first.
   woken: Queues,      // One queue, of the threads that the host should run.
@@ -133,7 +133,7 @@ type Process {
 }
 
 // Sets aside all the memory that the kernel will use. A thread or a process that has ended keeps
-// its slot until that has been reported. `blank` only fills the unused slots.
+// its slot until its exit has been collected. `blank` only fills the unused slots.
 pub fn Kernel.new(blank: R, max_threads: Capacity, max_processes: Capacity) -> Kernel<R> {
   Kernel { state: State.new(max_threads, max_processes), frames: List.filled(max_threads, blank) }
 }

@@ -345,7 +345,7 @@ fn State.untrace(edit self, slot: u32) {
   }
 
   claim @sends_nothing(old self)
-  claim @owes_only_for_reports(old self)
+  claim @owes_only_for_notices(old self)
 
   claim every other in 0..@threads.size {
     other == slot or @thread_ids.entry(other) == (old @thread_ids).entry(other)
@@ -366,7 +366,7 @@ fn State.untrace(edit self, slot: u32) {
     @processes[@threads[slot].process].traced_threads -= 1
   } else {
     @release_thread(slot)
-    @report_if_gone(@threads[slot].process)
+    @notify_parent_if_gone(@threads[slot].process)
   }
 }
 
@@ -374,7 +374,7 @@ fn State.untrace_all(edit self, tracer: u32) {
   proved require @is_sound() and tracer < @threads.size
   claim @is_sound_after(old self) and @has_let_go(old self, tracer)
   claim @forgets_only_exits(old self, tracer)
-  claim @owes_only_for_reports(old self)
+  claim @owes_only_for_notices(old self)
   claim every thread in @threads { thread.debugger() != tracer }
   claim terminates
 

@@ -13,7 +13,7 @@ test "a shell that collects only in its chld handler misses nothing" (seed: u64)
       if shell.threads.has(thread) { shell.return_to_prompt(thread) }
     }
 
-    expect not shell.threads.any(thread => shell.has_report(thread))
+    expect not shell.threads.any(thread => shell.has_notice(thread))
   }
 }
 
@@ -25,7 +25,7 @@ test "a shell that ignores chld is never woken or interrupted" (seed: u64) {
     for thread in shell.threads { expect not shell.world.kernel.is_interrupted(thread) }
 
     // This makes room for new jobs, without ever leaving the shell waiting for one.
-    while shell.has_report(shell.threads[0]) { _ = shell.call(:wait_child, shell.threads[0]) }
+    while shell.has_notice(shell.threads[0]) { _ = shell.call(:wait_child, shell.threads[0]) }
   }
 }
 
@@ -67,7 +67,7 @@ fn Shell.return_to_prompt(edit self, thread: ThreadId) {
   _ = @call(:enter_syscall, thread)  // This is refused if the thread has stopped.
 }
 
-fn Shell.has_report(self, thread: ThreadId) -> Bool {
+fn Shell.has_notice(self, thread: ThreadId) -> Bool {
   var trial = copy self
   trial.call(:wait_child, thread) is :child(some(_))
 }
