@@ -17,7 +17,9 @@ import ./tables/queues { Queues }
 
 part kernel/lifecycle, kernel/parents, kernel/hooks, kernel/faults, kernel/delivery
 part kernel/job_control, kernel/tracing, kernel/control
-part kernel/invariant, kernel/promises, kernel/terms
+part kernel/invariant, kernel/promises
+part kernel/terms/changes, kernel/terms/chld, kernel/terms/wakeups, kernel/terms/tracing
+part kernel/terms/hooks
 
 pub type Action = signals.Action
 

@@ -12,7 +12,7 @@ def calls_in(text):
     return set(re.findall(r"(?<![\w:])(\w+)\(", text)) - BUILT_IN
 
 
-paths = [Path("debugstops.stet"), *Path("kernel").glob("*.stet"), *Path("tables").glob("*.stet")]
+paths = [Path("debugstops.stet"), *Path("kernel").rglob("*.stet"), *Path("tables").glob("*.stet")]
 sources = {path: re.sub(r"//.*", "", path.read_text()) for path in sorted(paths)}
 
 # This goes by names alone, so it takes methods of the same name for one.
