@@ -242,9 +242,7 @@ pub fn Kernel.next_event(edit self, debugger: ThreadId, thread: ThreadId? = none
   report = Report { thread: @state.thread_id(slot), event }
   if event is :exited(_) {
     @state.untrace(slot)
-    spec owing = @state
-    @state.send_chld()
-    proof sending_tells_parents(old @state, owing, @state)
+    @state.send_chld(start: proof_only(old @state))
   } else if @state.threads[slot].status is none {
     @state.events.remove(slot)
   }
