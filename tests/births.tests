@@ -1,8 +1,8 @@
 import debugstops { Options, Report }
-import ./helpers { app_with_worker, event, shell_and_app, traced_app, woken }
+import ./helpers { app_with_worker, at_syscalls, event, shell_and_app, traced_app, woken }
 
 test "a new thread runs nothing until its debugger has seen it" {
-  var (kernel, _, app, debugger) = traced_app(Options { stops_at_syscalls: true })
+  var (kernel, _, app, debugger) = traced_app(at_syscalls)
   worker = kernel.clone(app, 4)
   expect woken(edit kernel) == [debugger] and kernel.registers(worker) is none
   expect kernel.next_event(debugger) == Report { thread: worker, event: :stopped(:born(app)) }
@@ -83,7 +83,7 @@ test "a debugger that's leaving finds the newborns that it hadn't heard of, and 
 
 test "attaching to a process leaves a thread that's already traced its options" {
   var (kernel, shell, app, worker, debugger) = app_with_worker()
-  kernel.attach(debugger, app, Options { stops_at_syscalls: true })
+  kernel.attach(debugger, app, at_syscalls)
   kernel.attach_process(debugger, kernel.process_of(app))
   expect kernel.enter_syscall(worker) == :proceed and kernel.enter_syscall(app) == :stopped
   expect kernel.attach(shell, worker) fails :already_traced

@@ -1,7 +1,7 @@
 import debugstops { Options, Signal }
 import ./helpers {
-  app_with_worker, child_change, event, expect_stop, shell_and_app, stopped_at_breakpoint,
-  traced_app,
+  app_with_worker, at_syscalls, child_change, event, expect_stop, shell_and_app,
+  stopped_at_breakpoint, traced_app,
 }
 import ./world { fault_signals }
 
@@ -98,7 +98,7 @@ test "a fault comes before joining its process's stop" {
 }
 
 test "a fault is refused for its thread, then its signal and then its hook, even in an exit" {
-  var (kernel, _, app, debugger) = traced_app(Options { stops_at_syscalls: true })
+  var (kernel, _, app, debugger) = traced_app(at_syscalls)
   newborn = kernel.clone(app, 0)
   expect kernel.enter_syscall(app) == :stopped
   thread = each(app, newborn)
@@ -120,7 +120,7 @@ test "a fault is refused for its thread, then its signal and then its hook, even
 
 test "a system call's exit follows a fault inside it" {
   var (kernel, _, app, _, debugger) = app_with_worker()
-  kernel.attach(debugger, app, Options { stops_at_syscalls: true })
+  kernel.attach(debugger, app, at_syscalls)
   expect kernel.enter_syscall(app) == :stopped
   expect event(edit kernel, debugger) == :stopped(:syscall_entry)
   kernel.resume(debugger, app)

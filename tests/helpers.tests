@@ -1,5 +1,7 @@
 import debugstops { ChildChange, Event, Kernel, Options, Report, Signal, Stop, ThreadId }
 
+pub const at_syscalls = Options { stops_at_syscalls: true }
+
 // Returns a kernel whose threads each have one register, then a shell, and then the shell's child.
 pub fn shell_and_app() -> (Kernel<Int>, ThreadId, ThreadId) {
   var kernel = Kernel<Int>.new(0, max_threads: 8, max_processes: 8)
@@ -13,6 +15,11 @@ pub fn woken(edit kernel: Kernel<Int>) -> List<ThreadId> {
   var threads = List<ThreadId>()
   while kernel.next_woken() is some(thread) { threads.push(thread) }
   threads
+}
+
+// Only a running thread can reach its own registers.
+pub fn is_running(kernel: Kernel<Int>, thread: ThreadId) -> Bool {
+  kernel.registers(thread) is not none
 }
 
 pub fn child_change(edit kernel: Kernel<Int>, parent: ThreadId) -> ChildChange? {

@@ -1,9 +1,9 @@
 // A host that follows README.md's seven steps to the letter, and whose system calls wait. It comes
 // back to a stopped or waiting thread only when that's woken, so a missing wakeup is a hang.
 
-import debugstops { Kernel, Options, ThreadId }
+import debugstops { Kernel, ThreadId }
 import random { Rng }
-import ./helpers { event, traced_app, woken }
+import ./helpers { at_syscalls, event, is_running, traced_app, woken }
 import ./world { Call, Kind, World, fault_signals, perform }
 
 // Where the host has left a thread. Only one in user mode runs without being woken, and it
@@ -18,7 +18,7 @@ type Place =
 type Host { world: World, rng: Rng, places: Map<ThreadId, Place> = Map<ThreadId, Place>() }
 
 test "a call that starts with a signal already pending is woken to give up" {
-  var (kernel, _, app, debugger) = traced_app(Options { stops_at_syscalls: true })
+  var (kernel, _, app, debugger) = traced_app(at_syscalls)
   expect kernel.enter_syscall(app) == :stopped
   expect event(edit kernel, debugger) == :stopped(:syscall_entry)
   kernel.signal_thread(app, :term)
@@ -45,7 +45,7 @@ test "a host whose calls wait never strands a thread" (seed: u64) {
 fn is_stranded(kernel: Kernel<Int>, thread: ThreadId, place: Place) -> Bool {
   match place {
     :user_mode => false
-    :stopped_entering | :stopped_leaving => kernel.registers(thread) is not none
+    :stopped_entering | :stopped_leaving => is_running(kernel, thread)
     :sleeping => kernel.is_interrupted(thread)
     :waiting(call) => {
       var trial = copy kernel

@@ -1,5 +1,5 @@
-import debugstops { Kernel, Options, Report, ThreadId }
-import ./helpers { child_change, event, shell_and_app, traced_app, woken }
+import debugstops { Kernel, Report, ThreadId }
+import ./helpers { at_syscalls, child_change, event, is_running, shell_and_app, traced_app, woken }
 import ./world { World }
 
 // This is README.md's way to leave.
@@ -19,13 +19,11 @@ test "a program can still be stopped after its debugger leaves during a birth" {
 }
 
 test "a debugger that leaves at any moment frees the same threads as its death would" (seed: u64) {
-  var world = World.new(seed), threads = List<ThreadId>()
+  var world = World.new(seed)
   for _ in 0..1500 {
-    (_, answer) = world.step()
-    if answer is :born(thread, _) { threads.push(thread) }
-    threads.retain(thread => world.kernel.process_of(thread) succeeds)
-
-    for debugger in threads.filter(thread => world.kernel.registers(thread) is not none) {
+    _ = world.step()
+    threads = world.threads()
+    for debugger in threads.filter(thread => is_running(world.kernel, thread)) {
       var left = copy world.kernel, died = copy world.kernel
       leave(edit left, debugger)
       died.exit_thread(debugger, 0)
@@ -70,7 +68,7 @@ test "a debugger has to collect an exit before it leaves, and then the parent he
 }
 
 test "leaving keeps a skipped call, a process's stop and another debugger's event" {
-  var (kernel, shell, app, debugger) = traced_app(Options { stops_at_syscalls: true })
+  var (kernel, shell, app, debugger) = traced_app(at_syscalls)
   expect kernel.enter_syscall(app) == :stopped
   expect event(edit kernel, debugger) == :stopped(:syscall_entry)
   kernel.skip_syscall(debugger, app)

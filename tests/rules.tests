@@ -2,6 +2,7 @@
 // callers were told, and nothing of how the kernel decides.
 
 import debugstops { ChildReport, Kernel, Options, ProcessId, Report, Signal, ThreadId }
+import ./helpers { is_running }
 import ./world { Answer, Call, World, perform, stop_signals }
 
 type Seen {
@@ -256,8 +257,4 @@ fn Watcher.check_wakeups(edit self, before: Kernel<Int>, after: Kernel<Int>, wok
     var trial = copy after
     expect perform(edit trial, call) is not (:event(some(_)) | :child(some(_)))
   }
-}
-
-fn is_running(kernel: Kernel<Int>, thread: ThreadId) -> Bool {
-  kernel.registers(thread) is not none
 }

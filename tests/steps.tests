@@ -1,7 +1,5 @@
 import debugstops { Kernel, Options, Report, ThreadId }
-import ./helpers { child_change, event, expect_stop, stopped_at_breakpoint, woken }
-
-const at_syscalls = Options { stops_at_syscalls: true }
+import ./helpers { at_syscalls, child_change, event, expect_stop, stopped_at_breakpoint, woken }
 
 fn start_step(edit kernel: Kernel<Int>, debugger: ThreadId, thread: ThreadId) {
   kernel.step(debugger, thread)

@@ -1,7 +1,5 @@
 import debugstops { Options }
-import ./helpers { event, expect_stop, shell_and_app, traced_app }
-
-const at_syscalls = Options { stops_at_syscalls: true }
+import ./helpers { at_syscalls, event, expect_stop, shell_and_app, traced_app }
 
 test "a system call stops once at its entry and once at its exit" {
   var (kernel, _, app, debugger) = traced_app(at_syscalls)

@@ -65,9 +65,10 @@ pub type Answer =
 
 pub type World {
   pub readonly kernel: Kernel<Int>,
-  pub readonly woken: List<ThreadId> = [],  // The threads that the last call woke.
+  pub readonly woken: List<ThreadId> = [],      // The threads that the last call woke.
+  pub readonly ever_born: List<ThreadId> = [],  // Even those that the kernel has forgotten.
   rng: Rng,
-  known: List<(ThreadId, ProcessId)> = [],
+  known: List<(ThreadId, ProcessId)> = [],  // Random calls draw their ids from these.
 }
 
 const kinds: List<Kind> = Kind.all.flat_map(kind => List.filled(kind.weight, kind))
@@ -93,11 +94,19 @@ pub fn World.step(edit self) -> (Call, Answer) {
   (call, answer)
 }
 
+// Lists the threads that the kernel still has, including any whose exit hasn't been collected.
+pub fn World.threads(self) -> List<ThreadId> {
+  @known.map(((thread, _)) => thread).filter(thread => @kernel.process_of(thread) succeeds)
+}
+
 pub fn World.next_woken(edit self) -> ThreadId? { @kernel.next_woken() }
 
 pub fn World.make(edit self, call: Call) -> Answer {
   answer = perform(edit @kernel, call)
-  if answer is :born(thread, process) { @known.push((thread, process)) }
+  if answer is :born(thread, process) {
+    @ever_born.push(thread)
+    @known.push((thread, process))
+  }
 
   // Stale ids stay in use for a while, since they have to be refused.
   if @rng.below(30) == 0 {
