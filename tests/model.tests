@@ -146,7 +146,11 @@ fn Model.answer_caller(edit self, call: Call, hint: Answer) -> Answer fails Refu
     }
     :catch_signal => {
       if signal is :kill | :stop { fail Refusal.uncatchable }
-      if call.flag { @jobs[own].caught.add(signal) } else { @jobs[own].caught.swap_remove(signal) }
+      if call.is_caught {
+        @jobs[own].caught.add(signal)
+      } else {
+        @jobs[own].caught.swap_remove(signal)
+      }
     }
     :attach | :attach_process => @attach(own, call)
     :detach_all => {
@@ -196,7 +200,7 @@ fn Model.answer_debugger(edit self, call: Call) -> Answer fails Refusal {
         else => fail Refusal.wrong_stop
       }
 
-      @tasks[thread].passed = if call.flag and not is_stale { call.signal } else { none }
+      @tasks[thread].passed = if call.passes_optional and not is_stale { call.signal } else { none }
     }
     :step => {
       @tasks[thread].instructions_left = if task.held is some(:syscall_entry) { 0 } else { 1 }
@@ -422,7 +426,7 @@ fn Model.untrace(edit self, id: ThreadId) {
 
 fn Model.collect(edit self, call: Call) -> Report? fails Refusal {
   var wanted = @tasks.filter((_, task) => task.debugger == call.caller).keys()
-  if call.flag {
+  if call.passes_optional {
     _ = @tracee(call)
     wanted = [call.thread]
   }
@@ -434,9 +438,10 @@ fn Model.collect(edit self, call: Call) -> Report? fails Refusal {
 }
 
 fn Model.wait(edit self, own: ProcessId, call: Call, hint: Answer) -> ChildReport? fails Refusal {
-  if call.flag and not @jobs.has(call.process) { fail Refusal.no_such_process }
-  var wanted =
-    @jobs.filter((id, job) => job.parent == own and (not call.flag or id == call.process)).keys()
+  if call.passes_optional and not @jobs.has(call.process) { fail Refusal.no_such_process }
+  var wanted = @jobs
+    .filter((id, job) => job.parent == own and (not call.passes_optional or id == call.process))
+    .keys()
   if wanted.is_empty() { fail Refusal.no_child }
   wanted.retain(id => @jobs[id].notice is not none)
   age = try wanted.map(id => @jobs[id].notice_age).max()

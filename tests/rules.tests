@@ -63,7 +63,7 @@ fn Watcher.watch(edit self, before: Kernel<Int>, call: Call, answer: Answer) {
     :compute => if is_running(before, caller) { @threads[caller].registers = call.number }
     :signal_thread => @note_signal(@threads[thread].process, call)
     :signal_process => @note_signal(process, call)
-    :substitute_signal => if call.flag and stop_signals.has(call.signal) {
+    :substitute_signal => if call.passes_optional and stop_signals.has(call.signal) {
       // One stop signal in place of another isn't a new request to stop.
       seen = @threads[thread]
       if not stop_signals.any(signal => signal == seen.signal) { @sent_stop.add(seen.process) }
@@ -92,7 +92,7 @@ fn Watcher.watch(edit self, before: Kernel<Int>, call: Call, answer: Answer) {
         and not is_running(before, thread)
       @threads[thread].registers = call.number
     }
-    :next_event => if answer is :event(none) and not call.flag {
+    :next_event => if answer is :event(none) and not call.passes_optional {
       // Rule 2: no stop goes unreported.
       expect not @threads.any(
         (_, seen) => seen.debugger == caller and (seen.owes_report or not seen.is_alive)
@@ -125,7 +125,7 @@ fn Watcher.watch_signals(edit self, call: Call, answer: Answer) {
     :signal_process => @chosen.add((process, signal))
     :signal_thread => @chosen.add((@threads[thread].process, signal))
     :fork => @chosen.add((@threads[caller].process, :chld))
-    :substitute_signal if call.flag => @chosen.add((@threads[thread].process, signal))
+    :substitute_signal if call.passes_optional => @chosen.add((@threads[thread].process, signal))
     :take_fault if signal is not :trap or @threads[caller].debugger is none =>
       @chosen.add((@threads[caller].process, signal))
     else => {}

@@ -33,7 +33,7 @@ fn Shell.new(seed: u64, catches_chld: Bool) -> Shell {
   var world = World.new(seed)
   :born(first, process) = world.make(world.random_call(:spawn)) else panic("there's room")
   catching = Call { ..world.random_call(:catch_signal), caller: first, signal: :chld }
-  expect world.make(Call { ..catching, flag: catches_chld }) is :done
+  expect world.make(Call { ..catching, is_caught: catches_chld }) is :done
 
   var shell = Shell { world, process, threads: [first] }
   :born(second, _) = shell.call(:clone, first) else panic("there's room")
@@ -43,7 +43,7 @@ fn Shell.new(seed: u64, catches_chld: Bool) -> Shell {
 }
 
 fn Shell.call(edit self, kind: Kind, caller: ThreadId) -> Answer {
-  @world.make(Call { ..@world.random_call(kind), caller, flag: false })
+  @world.make(Call { ..@world.random_call(kind), caller, passes_optional: false })
 }
 
 // The shell itself only starts jobs. Nobody traces it, or signals it except to stop or continue it.

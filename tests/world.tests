@@ -39,8 +39,7 @@ pub table Kind      | weight: Size {
   step              | 25
 }
 
-// Each kind of call takes the arguments that it needs from here. `flag` says whether to pass its
-// optional one.
+// Each kind of call takes the arguments that it needs from here.
 pub data Call {
   kind: Kind,
   caller: ThreadId,
@@ -49,7 +48,8 @@ pub data Call {
   signal: Signal,
   options: Options,
   number: u8,
-  flag: Bool,
+  passes_optional: Bool,  // Otherwise an optional process, thread or signal is none.
+  is_caught: Bool,        // For `catch_signal`.
 }
 
 pub type Answer =
@@ -148,7 +148,18 @@ pub fn World.random_call(edit self, kind: Kind) -> Call {
   is_fault = kind is :take_fault | :catch_signal and @rng.below(3) == 0
   signal = if is_fault { fault_signals[@rng.below(fault_signals.size)] } else { @random_signal() }
   number = u8(@rng.below(256))
-  Call { kind, caller, thread, process, signal, options, number, flag: @rng.below(2) > 0 }
+  coin = @rng.below(2) > 0  // No kind of call reads both of the Bools.
+  Call {
+    kind,
+    caller,
+    thread,
+    process,
+    signal,
+    options,
+    number,
+    passes_optional: coin,
+    is_caught: coin,
+  }
 }
 
 // Most signals are fatal, so choosing evenly would leave few threads alive. `usr1` comes up more
@@ -169,7 +180,7 @@ pub fn perform(edit kernel: Kernel<Int>, call: Call) -> Answer {
 }
 
 fn dispatch(edit kernel: Kernel<Int>, call: Call) -> Answer {
-  Call { kind, caller, thread, process, signal, options, number, flag } = call
+  Call { kind, caller, thread, process, signal, options, number, passes_optional, is_caught } = call
   match kind {
     :spawn | :clone | :fork => {
       newborn = match kind {
@@ -182,25 +193,28 @@ fn dispatch(edit kernel: Kernel<Int>, call: Call) -> Answer {
     }
     :exit_thread => kernel.exit_thread(caller, number)
     :exit_process => kernel.exit_process(caller, number)
-    :wait_child => return :child(kernel.wait_child(caller, if flag { process } else { none }))
+    :wait_child =>
+      return :child(kernel.wait_child(caller, if passes_optional { process } else { none }))
     :enter_syscall => return :entered(kernel.enter_syscall(caller))
     :return_to_user => return :returned(kernel.return_to_user(caller))
     :take_fault => return :returned(kernel.take_fault(caller, signal))
     :compute => if edit kernel.registers(caller) is some(register) { register = number }
     :signal_thread => kernel.signal_thread(thread, signal)
     :signal_process => kernel.signal_process(process, signal)
-    :catch_signal => kernel.catch_signal(caller, signal, flag)
+    :catch_signal => kernel.catch_signal(caller, signal, is_caught)
     :attach => kernel.attach(caller, thread, options)
     :attach_process => kernel.attach_process(caller, process, options)
     :detach => return :detached(kernel.detach(caller, thread))
     :detach_all => kernel.detach_all(caller)
-    :next_event => return :event(kernel.next_event(caller, if flag { thread } else { none }))
+    :next_event =>
+      return :event(kernel.next_event(caller, if passes_optional { thread } else { none }))
     :interrupt => kernel.interrupt(caller, thread)
     :read_registers => return :registers(kernel.read_registers(caller, thread))
     :write_registers => kernel.write_registers(caller, thread, number)
     :set_options => kernel.set_options(caller, thread, options)
     :skip_syscall => kernel.skip_syscall(caller, thread)
-    :substitute_signal => kernel.substitute_signal(caller, thread, if flag { signal } else { none })
+    :substitute_signal =>
+      kernel.substitute_signal(caller, thread, if passes_optional { signal } else { none })
     :resume => kernel.resume(caller, thread)
     :step => kernel.step(caller, thread)
   }

@@ -1,9 +1,11 @@
+// How a debugger lets go of all its threads at once.
+
 import debugstops { Kernel, Report, ThreadId }
 import ./helpers { at_syscalls, child_change, event, is_running, shell_and_app, traced_app, woken }
 import ./world { World }
 
-// This is README.md's way to leave.
-fn leave(edit kernel: Kernel<Int>, debugger: ThreadId) {
+// This is README.md's way for a debugger to leave.
+fn collect_and_detach_all(edit kernel: Kernel<Int>, debugger: ThreadId) {
   while (kernel.next_event(debugger) catch :no_tracees { none }) is not none {}
   kernel.detach_all(debugger)
 }
@@ -11,7 +13,7 @@ fn leave(edit kernel: Kernel<Int>, debugger: ThreadId) {
 test "a program can still be stopped after its debugger leaves during a birth" {
   var (kernel, shell, app, debugger) = traced_app()
   _ = kernel.clone(app, 0)
-  leave(edit kernel, debugger)
+  collect_and_detach_all(edit kernel, debugger)
 
   kernel.signal_process(kernel.process_of(app), :tstp)
   for thread in woken(edit kernel) { _ = kernel.return_to_user(thread) }
@@ -25,7 +27,7 @@ test "a debugger that leaves at any moment frees the same threads as its death w
     threads = world.threads()
     for debugger in threads.filter(thread => is_running(world.kernel, thread)) {
       var left = copy world.kernel, died = copy world.kernel
-      leave(edit left, debugger)
+      collect_and_detach_all(edit left, debugger)
       died.exit_thread(debugger, 0)
       for thread in threads {
         expect thread == debugger or left.registers(thread) == died.registers(thread)
