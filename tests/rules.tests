@@ -38,9 +38,40 @@ test "no run of calls breaks a rule" (seed: u64) {
 }
 
 fn Watcher.watch(edit self, before: Kernel<Int>, call: Call, answer: Answer) {
-  Call { kind, caller, thread, process, .. } = call
-  @watch_instructions(caller, answer)
+  // These go by what was known before the call, so they come first.
+  @check_registers(before, call, answer)
+  @check_nothing_is_missed(call, answer)
+
+  @watch_instructions(call.caller, answer)
   @watch_signals(call, answer)
+  @watch_answer(call, answer)
+  @note_call(before, call)
+}
+
+// Rule 1: only the debugger that a thread is stopped for changes its registers.
+fn Watcher.check_registers(self, before: Kernel<Int>, call: Call, answer: Answer) {
+  if answer is :registers(registers) { expect registers == @threads[call.thread].registers }
+  if call.kind is :write_registers {
+    seen = @threads[call.thread]
+    expect seen.debugger == call.caller and seen.is_held and not is_running(before, call.thread)
+  }
+}
+
+// Rules 2 and 3: a debugger that finds no event, or that leaves, has missed no stop or exit.
+fn Watcher.check_nothing_is_missed(self, call: Call, answer: Answer) {
+  if answer is :detached(stop) {
+    expect (stop is not none) == @threads[call.thread].owes_report
+  }
+
+  if call.kind is :detach_all or (answer is :event(none) and not call.passes_optional) {
+    for tracee in @tracees_of(call.caller) {
+      expect @threads[tracee].is_alive and not @threads[tracee].owes_report
+    }
+  }
+}
+
+fn Watcher.watch_answer(edit self, call: Call, answer: Answer) {
+  Call { caller, thread, .. } = call
   match answer {
     :born(newborn, owner) => @watch_birth(call, newborn, owner)
     :entered(:stopped) | :returned(:stopped) => if @threads[caller].debugger is not none {
@@ -50,14 +81,13 @@ fn Watcher.watch(edit self, before: Kernel<Int>, call: Call, answer: Answer) {
     :event(some(report)) => @watch_report(caller, report)
     :child(some(report)) => @watch_child(report)
     :event(none) | :child(none) => @waits.push_unique(call)
-    :registers(registers) => expect registers == @threads[thread].registers
-    :detached(stop) => {
-      expect (stop is not none) == @threads[thread].owes_report
-      @note_untraced(thread)
-    }
+    :detached(_) => @note_untraced(thread)
     else => {}
   }
+}
 
+fn Watcher.note_call(edit self, before: Kernel<Int>, call: Call) {
+  Call { kind, caller, thread, process, .. } = call
   match kind {
     :exit_thread | :exit_process => @note_death(caller)
     :compute => if is_running(before, caller) { @threads[caller].registers = call.number }
@@ -72,11 +102,7 @@ fn Watcher.watch(edit self, before: Kernel<Int>, call: Call, answer: Answer) {
     :attach_process => for member in before.threads_of(process) {
       if @threads[member].debugger != caller { @note_attach(before, call, member) }
     }
-    :detach_all => for tracee in @tracees_of(caller) {
-      // Rules 2 and 3: a debugger that has left has missed no stop or exit.
-      expect @threads[tracee].is_alive and not @threads[tracee].owes_report
-      @note_untraced(tracee)
-    }
+    :detach_all => for tracee in @tracees_of(caller) { @note_untraced(tracee) }
     :interrupt => if not is_running(before, thread) and not @threads[thread].is_held {
       @note_stop(thread)
     }
@@ -85,19 +111,7 @@ fn Watcher.watch(edit self, before: Kernel<Int>, call: Call, answer: Answer) {
       @threads[thread].is_held = false
       if kind is :step { @threads[thread].run_in_step = 0 }
     }
-    :write_registers => {
-      // Rule 1: only the debugger that a thread is stopped for changes its registers.
-      expect @threads[thread].debugger == caller
-        and @threads[thread].is_held
-        and not is_running(before, thread)
-      @threads[thread].registers = call.number
-    }
-    :next_event => if answer is :event(none) and not call.passes_optional {
-      // Rule 2: no stop goes unreported.
-      expect not @threads.any(
-        (_, seen) => seen.debugger == caller and (seen.owes_report or not seen.is_alive)
-      )
-    }
+    :write_registers => @threads[thread].registers = call.number
     else => {}
   }
 }
