@@ -28,7 +28,7 @@ const breakpoint_pc = 5
 const permission_denied = -13
 
 // Why a thread has left user mode.
-type Trap = syscall | fault(Signal) | stepped
+type Trap = syscall | fault(Signal) | stepped | waiting
 
 type Machine {
   kernel: Kernel<Registers>,
@@ -61,27 +61,18 @@ fn Machine.new() -> Machine {
   Machine { kernel, shell, debugger }
 }
 
-// The shell and the debugger are written in Stet, and nothing traces their calls. They still have
-// to return to user mode, since that's where a thread takes its signals.
+// This is the loop that a host needs. It runs any thread until that stops, waits or exits.
 fn Machine.run_thread(edit self, thread: ThreadId) {
-  if thread != @shell and thread != @debugger {
-    @run_app(thread)
-  } else if @kernel.return_to_user(thread) is :proceed {
-    if thread == @shell { @run_shell() } else { @run_debugger() }
-  }
-}
-
-// This is the loop that a host needs. It runs a thread until that stops or exits.
-fn Machine.run_app(edit self, thread: ThreadId) {
   if @at_entry.swap_remove(thread) and not @make_syscall(thread) { return }
 
   var answer = @kernel.return_to_user(thread)
   loop {
     match answer {
       :stopped | :exited => return
-      :handle(signal) => Console.print("app {thread}: handling {signal}")
+      :handle(signal) => Console.print("{@name_of(thread)}: handling {signal}")
       :proceed | :step => match @execute(thread, is_step: answer is :step) {
         :stepped => {}
+        :waiting => return
         :syscall => if not @make_syscall(thread) { return }
         :fault(signal) => {
           answer = @kernel.take_fault(thread, signal)
@@ -94,8 +85,20 @@ fn Machine.run_app(edit self, thread: ThreadId) {
   }
 }
 
-// Runs a thread's own instructions until one needs the kernel, or just one of them for a step.
+fn Machine.name_of(self, thread: ThreadId) -> Text {
+  if thread == @shell { "shell" } else if thread == @debugger { "debugger" } else { "app {thread}" }
+}
+
+// Runs a thread's own program. The shell's and the debugger's are written in Stet, and nothing
+// traces them, so they call the kernel directly until they have to wait.
 fn Machine.execute(edit self, thread: ThreadId, is_step: Bool) -> Trap {
+  if thread != @shell and thread != @debugger { return @run_app(thread, is_step) }
+  if thread == @shell { @run_shell() } else { @run_debugger() }
+  :waiting
+}
+
+// Runs the app's instructions until one needs the kernel, or just one of them for a step.
+fn Machine.run_app(edit self, thread: ThreadId, is_step: Bool) -> Trap {
   edit registers = @kernel.registers(thread) else panic("a thread in user mode is running")
   loop {
     match @code[registers.pc] {

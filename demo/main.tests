@@ -69,6 +69,18 @@ test "no thread is left with a signal that it hasn't taken" with Console = FakeS
   }
 }
 
+test "the shell and the debugger carry on after a handler" with Console = FakeStdout.new() {
+  var machine = Machine.new()
+  machine.kernel.catch_signal(machine.shell, :chld)
+  machine.kernel.catch_signal(machine.debugger, :usr2)
+  _ = machine.run_turns(3)
+  machine.kernel.signal_thread(machine.debugger, :usr2)
+  _ = machine.run_turns(100)
+  output = Console.out.utf8_lossy()
+  expect output.starts_with("debugger: handling usr2\n")
+  expect output.ends_with("shell: handling chld\nshell: the app exited(code(7))\n")
+}
+
 // Returns the threads that ran, which are fewer than `turns` if the machine went quiet.
 fn Machine.run_turns(edit self, turns: Size) -> List<ThreadId> {
   var threads = List<ThreadId>()
