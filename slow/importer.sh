@@ -45,14 +45,6 @@ fn main() {
 END
 }
 
-# The example is written as a test would be, so this prints each thing that it expects.
-readme_host() {
-  echo 'import scope/debugstops { Kernel, Options }'
-  echo 'fn main() {'
-  sed -n 's/^    expect \(.*\)/  Console.print("{\1}")/p; s/^    /  /p' "$package/README.md"
-  echo '}'
-}
-
 check_examples() {
   spawner=$(small_host 'Console.print("{kernel.spawn(0)}")')
   check "a spawn" '[1-9][0-9]*' "$spawner"
@@ -66,7 +58,8 @@ $spawner"
   if edit kernel.registers(thread) is some(register) { register = 1 }
   kernel.exit_thread(thread, 0)')"
 
-  check "README.md's example" true "$(readme_host)"
+  check "README.md's example" "the call's result: -13" \
+    "$(sed -n '/^```stet$/,/^```$/{/^```/!p;}' "$package/README.md")"
   check "the demo" 'shell: the app exited\(code\(7\)\)' \
     "$(sed 's|^import debugstops|import scope/debugstops|' "$package/demo/main.stet")"
   grep -Fx 'debugger: 7 stepped, pc = 6, result = 21' output || failures=$((failures + 1))

@@ -1,3 +1,5 @@
+// The gate's quick check of the example's answers. slow/readme.sh runs it just as it's shown.
+
 import debugstops { Kernel, Options }
 
 test "the example in README.md works" {
